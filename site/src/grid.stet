@@ -1,0 +1,31 @@
+// The squares of the farmyard. x counts from the left, and y from the top.
+
+pub const columns = 7
+pub const rows = 5
+
+pub table Direction | dx: Int | dy: Int | letter: Char {
+  up                | 0       | -1      | 'U'
+  right             | 1       | 0       | 'R'
+  down              | 0       | 1       | 'D'
+  left              | -1      | 0       | 'L'
+}
+
+pub table opposite(direction: Direction) -> Direction {
+  :up    => :down
+  :right => :left
+  :down  => :up
+  :left  => :right
+}
+
+pub data Square { x: Int, y: Int }
+
+pub fn Square.toward(self, direction: Direction) -> Square {
+  Square { x: @x + direction.dx, y: @y + direction.dy }
+}
+
+pub fn Square.is_in_yard(self) -> Bool { 0 <= @x < columns and 0 <= @y < rows }
+
+// How many steps apart two squares are, if nothing is in the way.
+pub fn Square.distance_to(self, other: Square) -> Int {
+  (@x - other.x).abs() + (@y - other.y).abs()
+}

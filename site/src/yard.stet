@@ -1,0 +1,120 @@
+// What's in the farmyard, and what one step of the piglet's does to it.
+import ./grid { Direction, Square, opposite }
+
+// A gate stands on a square beside its post, and swings round that post.
+pub type Kind = bale | bucket | gate(post: Square) | post | tree | trough
+
+pub data Thing { kind: Kind, at: Square }
+pub data Nest { at: Square, is_whole: Bool = true }
+
+// What came of a step. One that's blocked by no thing has met the fence.
+pub type Deed = trotted | pushed(Kind) | blocked(by: Kind?)
+
+pub type Yard {
+  pub readonly scale: Square,
+  pub readonly piglet: Square,
+  pub readonly things: List<Thing>,
+  pub readonly nests: List<Nest>,
+}
+  claim is_orderly(@piglet, @things)
+
+// Nothing is outside the fence, and no two solid things share a square.
+fn is_orderly(piglet: Square, things: [Thing]) -> Bool {
+  piglet.is_in_yard()
+    and things.all(thing => thing.at.is_in_yard() and thing.at != piglet)
+    and every later in 0..things.size {
+      every earlier in 0..later { things[earlier].at != things[later].at }
+    }
+}
+
+// A yard whose piglet is on the scale. It's none if anything overlaps or is outside the fence.
+pub fn Yard.of(scale: Square, take things: List<Thing>, take nests: List<Nest>) -> Yard? {
+  if not is_orderly(scale, things) { return none }
+  Yard { scale, piglet: scale, things, nests }
+}
+
+pub fn Yard.smashed_count(self) -> Size { @nests.count(nest => not nest.is_whole) }
+
+pub fn Yard.is_piglet_home(self) -> Bool { @piglet == @scale }
+
+// This is the goal of the game.
+pub fn Yard.is_repaired(self) -> Bool {
+  claim result == (@piglet == @scale and every nest in @nests { nest.is_whole })
+
+  @is_piglet_home() and @nests.all(nest => nest.is_whole)
+}
+
+// Plays one turn, in which the piglet tries to go one square in `direction`.
+pub fn Yard.take_turn(edit self, direction: Direction) -> Deed {
+  claim @piglet == if result is :blocked(_) { old @piglet } else { (old @piglet).toward(direction) }
+  claim if result is :blocked(_) { identical(self, old self) }
+
+  // Nothing appears or vanishes, and eggs never mend.
+  claim @scale == old @scale and @things.size == old @things.size
+  claim @nests.size == old @nests.size
+  claim every i, nest in @nests { nest.at == (old @nests)[i].at }
+  claim every i, nest in @nests {
+    if nest.is_whole { (old @nests)[i].is_whole }
+  }
+
+  ahead = @piglet.toward(direction)
+  if not ahead.is_in_yard() { return :blocked(none) }
+
+  var deed = Deed.trotted
+  if @things.find_where(thing => thing.at == ahead) is some(index) {
+    kind = @things[index].kind
+    path = @path_of(@things[index], direction)
+    landing = path.last() else return :blocked(kind)
+    @things[index].at = landing
+    smash(edit @nests, path)
+    deed = :pushed(kind)
+  }
+
+  @piglet = ahead
+  smash(edit @nests, [ahead])
+  deed
+}
+
+fn smash(edit nests: List<Nest>, squares: [Square]) {
+  for edit nest in nests {
+    if squares.has(nest.at) { nest.is_whole = false }
+  }
+}
+
+// Eggs don't count, since they stop nothing.
+fn Yard.is_clear(self, square: Square) -> Bool {
+  square.is_in_yard() and square != @piglet and not @things.any(thing => thing.at == square)
+}
+
+// The squares that a thing crosses when it's pushed, of which the last is where it stops. There are
+// none if it won't budge.
+fn Yard.path_of(self, thing: Thing, direction: Direction) -> List<Square> {
+  claim every square in result { @is_clear(square) }
+
+  next = thing.at.toward(direction)
+  if not @is_clear(next) { return [] }
+
+  match thing.kind {
+    :bale => [next]
+    :bucket => @clear_run(next, direction)
+    :gate(post) => {
+      is_side_on =
+        thing.at != post.toward(direction) and thing.at != post.toward(opposite(direction))
+      landing = post.toward(direction)
+      if is_side_on and @is_clear(landing) { [next, landing] } else { [] }
+    }
+    :post | :tree | :trough => []
+  }
+}
+
+fn Yard.clear_run(self, from: Square, direction: Direction) -> List<Square> {
+  claim every square in result { @is_clear(square) }
+
+  var run = List<Square>(), square = from
+  while @is_clear(square) {
+    run.push(square)
+    square = square.toward(direction)
+  }
+
+  run
+}
