@@ -1,6 +1,7 @@
 // Shared by the tests of the rules.
 import ./grid { Direction, Square }
 import ./plan
+import ./story { Recording }
 import ./yard { Kind, Yard }
 
 // Makes a yard from the top left corner of its plan. The rest of it is bare.
@@ -47,4 +48,15 @@ table mark_of(kind: Kind) -> Str {
   :post    => "+"
   :tree    => "T"
   :trough  => "W"
+}
+
+// Fills the recording out by bumping into the top fence, so the steps should end on the top row.
+pub fn recording_from(corner: [Str], letters: Str) -> Recording {
+  var steps = steps_from(letters)
+  while steps.size < story.step_count { steps.push(:up) }
+  Recording { start: yard_from(corner), steps }
+}
+
+pub fn busy_yard() -> Yard {
+  yard_from([". e . H . . e", ". b . . = . .", ". . H S + . T", "e . . b . . .", ". W . . . e ."])
 }

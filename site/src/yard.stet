@@ -21,10 +21,15 @@ pub type Yard {
 // Nothing is outside the fence, and no two solid things share a square.
 fn is_orderly(piglet: Square, things: [Thing]) -> Bool {
   piglet.is_in_yard()
-    and things.all(thing => thing.at.is_in_yard() and thing.at != piglet)
+    and things.all(thing => thing.is_in_yard() and thing.at != piglet)
     and every later in 0..things.size {
       every earlier in 0..later { things[earlier].at != things[later].at }
     }
+}
+
+fn Thing.is_in_yard(self) -> Bool {
+  if @kind is :gate(post) and not post.is_in_yard() { return false }
+  @at.is_in_yard()
 }
 
 // A yard whose piglet is on the scale. It's none if anything overlaps or is outside the fence.
@@ -46,6 +51,8 @@ pub fn Yard.is_repaired(self) -> Bool {
 
 // Plays one turn, in which the piglet tries to go one square in `direction`.
 pub fn Yard.take_turn(edit self, direction: Direction) -> Deed {
+  claim never panics
+  claim terminates
   claim @piglet == if result is :blocked(_) { old @piglet } else { (old @piglet).toward(direction) }
   claim if result is :blocked(_) { identical(self, old self) }
 
@@ -89,6 +96,7 @@ fn Yard.is_clear(self, square: Square) -> Bool {
 // The squares that a thing crosses when it's pushed, of which the last is where it stops. There are
 // none if it won't budge.
 fn Yard.path_of(self, thing: Thing, direction: Direction) -> List<Square> {
+  require thing.is_in_yard()
   claim every square in result { @is_clear(square) }
 
   next = thing.at.toward(direction)
@@ -111,7 +119,8 @@ fn Yard.clear_run(self, from: Square, direction: Direction) -> List<Square> {
   claim every square in result { @is_clear(square) }
 
   var run = List<Square>(), square = from
-  while @is_clear(square) {
+  for _ in 0..grid.columns {
+    if not @is_clear(square) { break }
     run.push(square)
     square = square.toward(direction)
   }
