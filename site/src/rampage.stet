@@ -1,0 +1,25 @@
+// A puzzle: a recording that ends badly, and the strikes that are known to repair it.
+import ./solver
+import ./story { Recording, step_count }
+
+// Only `Rampage.checked` can make one, so there's no such thing as a rampage that can't be won.
+pub type Rampage {
+  pub readonly recording: Recording,
+  pub readonly allowance: Int,
+  pub readonly repair: List<Int>,
+}
+  claim @recording.is_repaired_by(@repair)
+  claim @repair.size <= @allowance
+  claim every step in @repair { 1 <= step <= step_count }
+  claim not @recording.is_repaired_by([])
+
+// Returns none if the recording needs no repair, or if none is found within the allowance.
+pub fn Rampage.checked(take recording: Recording, allowance: Int) -> Rampage? {
+  repair = try solver.fewest_more(recording, [], allowance)
+  is_allowed = repair.size <= allowance and repair.all(step => 1 <= step <= step_count)
+  is_repair = recording.is_repaired_by(repair) and not recording.is_repaired_by([])
+  if is_allowed and is_repair { Rampage { recording, allowance, repair } } else { none }
+}
+
+// The fewest strikes that will do.
+pub fn Rampage.par(self) -> Int { @repair.size }
