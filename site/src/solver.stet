@@ -6,7 +6,7 @@ import ./yard { Yard }
 // take more than `limit` of them.
 pub fn fewest_more(recording: Recording, struck: [Int], limit: Int) -> List<Int>? {
   for count in 0..=limit {
-    if search(recording, struck, recording.start, 1, count) is some(found) { return found }
+    if search(recording, struck, copy recording.start, 1, count) is some(found) { return found }
   }
 
   none
@@ -24,7 +24,7 @@ fn search(
   var yard = from
   for step in first_step..=step_count {
     if struck.has(step) { continue }
-    if spare > 0 and search(recording, struck, yard, step + 1, spare - 1) is some(later) {
+    if spare > 0 and search(recording, struck, copy yard, step + 1, spare - 1) is some(later) {
       return [step] + later
     }
 

@@ -1,0 +1,107 @@
+// One player's go at a rampage: the steps that they've struck, and the story that's left.
+import ./rampage { Rampage }
+import ./story { Frame, frame_at, same_strikes_same_frame, step_count }
+
+pub type Refusal = no_such_step | already_struck | no_strikes_left
+
+pub type Attempt {
+  pub readonly rampage: Rampage,
+  pub readonly struck: List<Int>,
+  pub readonly frames: List<Frame>,
+  pub readonly old_frames: List<Frame>,
+}
+  claim @struck.size <= @rampage.allowance
+  claim every step in @struck { 1 <= step <= step_count }
+  claim tells(@frames, @rampage, @struck)
+  claim tells(@old_frames, @rampage, [])
+
+spec fn tells(frames: [Frame], rampage: Rampage, struck: [Int]) -> Bool {
+  frames.size == step_count + 1
+    and every moment, frame in frames { frame == frame_at(rampage.recording, struck, moment) }
+}
+
+pub fn Attempt.new(take rampage: Rampage) -> Attempt {
+  claim result.struck.is_empty() and result.rampage == rampage
+
+  frames = rampage.recording.replay([])
+  Attempt { rampage, struck: [], frames, old_frames: frames }
+}
+
+pub fn Attempt.strikes_left(self) -> Int { @rampage.allowance - @struck.size }
+
+pub fn Attempt.strike(edit self, step: Int) {
+  spec is_allowed = 1 <= step <= step_count
+    and not (old @struck).has(step)
+    and old @struck.size < (old @rampage).allowance
+  claim succeeds == is_allowed
+  claim if fails { identical(self, old self) } else { @struck == old @struck + [step] }
+  claim identical(@rampage, old @rampage)
+
+  if not (1 <= step <= step_count) { fail Refusal.no_such_step }
+  if @struck.has(step) { fail Refusal.already_struck }
+  if @strikes_left() == 0 { fail Refusal.no_strikes_left }
+  @struck.push(step)
+  @frames = @rampage.recording.replay(@struck)
+}
+
+pub fn Attempt.restore(edit self, step: Int) {
+  claim @struck == (old @struck).filter(other => other != step)
+  claim identical(@rampage, old @rampage)
+
+  @struck.retain(other => other != step)
+  @frames = @rampage.recording.replay(@struck)
+}
+
+pub fn Attempt.ending(self) -> read Frame { @frames[step_count] }
+
+pub fn Attempt.is_won(self) -> Bool {
+  claim result == @rampage.recording.is_repaired_by(@struck)
+
+  @ending().yard.is_repaired()
+}
+
+// Whether the yard is not as it was at the same moment of the old story.
+pub fn Attempt.differs_at(self, moment: Int) -> Bool {
+  @frames[moment].yard != @old_frames[moment].yard
+}
+
+// The first moment at which the new story departs from the old.
+pub fn Attempt.departure(self) -> Int? {
+  claim every moment in 0..(result else step_count + 1) {
+    @frames[moment].yard == @old_frames[moment].yard
+  }
+
+  claim if result is some(moment) { @frames[moment].yard != @old_frames[moment].yard }
+
+  for moment in 0..=step_count {
+    if @differs_at(moment) { return moment }
+  }
+
+  none
+}
+
+// The step that smashes the first eggs.
+pub fn Attempt.first_smash(self) -> Int? {
+  @frames.find_where(frame => frame.yard.smashed_count() > 0).map(moment => Int(moment))
+}
+
+// Two attempts at a rampage agree up to the first step that only one of them has struck. So a
+// strike never changes the moments before it, and the order of the strikes doesn't matter.
+pub proof fn the_past_is_kept(a: Attempt, b: Attempt, moment: Int) {
+  require a.rampage == b.rampage and 0 <= moment <= step_count
+  require every step in 1..=moment { a.struck.has(step) == b.struck.has(step) }
+  claim a.frames[moment] == b.frames[moment]
+
+  same_strikes_same_frame(a.rampage.recording, a.struck, b.struck, moment)
+}
+
+// Restoring a step brings back exactly the attempt that there was before it was struck.
+pub proof fn restoring_undoes_striking(before: Attempt, step: Int) {
+  claim if struck_and_restored(before, step) is some(after) { after == before }
+}
+
+fn struck_and_restored(take attempt: Attempt, step: Int) -> Attempt? {
+  attempt.strike(step) catch _ { return none }
+  attempt.restore(step)
+  attempt
+}

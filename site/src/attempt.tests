@@ -1,0 +1,54 @@
+import ./helpers { recording_from }
+
+// The piglet goes three squares right, bumps into the fence, and comes two squares back.
+fn small_attempt() -> Attempt {
+  recording = recording_from(["S . . e"], "RRRULL")
+  Attempt(Rampage.checked(recording, 2) else panic("this has a repair"))
+}
+
+test "striking the right step wins, and restoring it loses again" {
+  var attempt = small_attempt()
+  expect not attempt.is_won() and attempt.first_smash() == 3
+  attempt.strike(2)
+  expect attempt.is_won() and attempt.first_smash() is none
+  attempt.restore(2)
+  expect attempt == small_attempt()
+}
+
+test "a step can't be struck twice, out of range, or beyond the allowance" {
+  var attempt = small_attempt()
+  attempt.strike(5)
+  expect attempt.strike(5) fails Refusal.already_struck
+  expect attempt.strike(0) fails Refusal.no_such_step
+  expect attempt.strike(31) fails Refusal.no_such_step
+  attempt.strike(30)
+  expect attempt.strike(1) fails Refusal.no_strikes_left
+  expect attempt.struck == [5, 30] and attempt.strikes_left() == 0
+}
+
+test "the story departs at the first strike that changes something" {
+  var attempt = small_attempt()
+  expect attempt.departure() is none
+  attempt.strike(4)
+  expect attempt.departure() is none
+  attempt.strike(6)
+  expect attempt.departure() == 6
+}
+
+type SmallStep = Int where 1 <= it <= 7
+
+test "the same strikes always give the same story, however they were reached" (
+  toggles: List<SmallStep>,
+) {
+  var attempt = small_attempt(), seen = Map<List<Int>, List<Frame>>()
+  seen[[]] = attempt.frames
+  for step in toggles {
+    if attempt.struck.has(step) {
+      attempt.restore(step)
+    } else if attempt.strikes_left() > 0 {
+      attempt.strike(step)
+    }
+
+    expect seen.get_or_insert(attempt.struck.sorted(), attempt.frames) == attempt.frames
+  }
+}
