@@ -1,0 +1,45 @@
+// Draws what's in a yard. The large picture and the timeline's small ones share these.
+import ./grid { Direction }
+import ./motion { Scene, pose_on }
+import ./yard { Kind }
+
+// The scale and the nests, which everything else passes over.
+pub view Ground(scene: Scene) {
+  <use href="#scale" transform={pose_on(scene.after.yard.scale).transform()}/>
+  for i, nest in scene.after.yard.nests key i {
+    sprite: Literal = if scene.is_nest_whole(i) { "nest" } else { "smashed-nest" }
+    <use href="#{sprite}" transform={pose_on(nest.at).transform()}/>
+  }
+}
+
+pub view Things(scene: Scene) {
+  for i, thing in scene.after.yard.things key i {
+    // A gate draws its own post, so that the post is always on top.
+    if thing.kind == :post { continue }
+    <g transform={scene.thing_pose(i).transform()}>
+      <use href="#{sprite_of(thing.kind)}"/>
+      if thing.kind is :gate(_) { <use href="#post"/> }
+    </g>
+  }
+}
+
+table sprite_of(kind: Kind) -> Literal {
+  :bale    => "bale"
+  :bucket  => "bucket"
+  :gate(_) => "gate"
+  :post    => "post"
+  :tree    => "tree"
+  :trough  => "trough"
+}
+
+pub view Piglet(scene: Scene) {
+  <g class="piglet" transform={scene.piglet_pose().transform()}>
+    <use href="#piglet-{side_shown(scene.facing)}" class.mirrored={scene.facing == :left}/>
+  </g>
+}
+
+table side_shown(facing: Direction) -> Literal {
+  :up             => "back"
+  :down           => "front"
+  :left or :right => "side"
+}
