@@ -1,19 +1,18 @@
-import ./attempt { Attempt }
-import ./chapters { chapters }
-import ./motion
+import ./controls { Caption, Transport }
+import ./playhead
 import ./sprites { Sprites }
 import ./stage { Stage }
 
-var current = Attempt(chapters[7].rampage())
-var moment = 0
+task open_with_the_rampage { playhead.play_from(1) }
 
 view Page() {
-  <main class="flow">
+  <main>
     <Sprites/>
     <h1>"Undo the Piglet"</h1>
-    <Stage
-      scene={motion.scene_at(@current.frames, @current.rampage.recording.steps, F64(@moment))}
-    />
-    <input type="range" aria-label="Moment" min="0" max="30" value={edit @moment}/>
+    <section class="theater" aria-label="The yard">
+      <Stage/>
+      <Transport/>
+      <Caption/>
+    </section>
   </main>
 }
