@@ -20,7 +20,7 @@
 .twine { stroke: #b5482f; stroke-width: 4; }
 .tin { fill: #6fa8d6; }
 .tin-inside { fill: #39678f; }
-.shine { stroke: #d5ebfa; stroke-width: 5; }
+.shine { stroke: #ffffffb0; stroke-width: 5; }
 .paint { fill: #fff8ea; }
 .wood { fill: #a06b3f; }
 .cut-wood { fill: #dcb27c; }

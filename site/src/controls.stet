@@ -60,3 +60,20 @@ pub view Caption() {
     <span>{narration.describe_moment(game.current.frames, game.steps, playhead.moment)}</span>
   </p>
 }
+
+// Strikes or restores the step that's showing.
+pub view StrikeButton() {
+  <button
+    class="strike-this"
+    disabled={playhead.moment == 0}
+    on.click={game.toggle(playhead.moment)}
+  >
+    if game.is_struck(playhead.moment) {
+      <Icon name={icons.undo_2}/>
+      "Restore this step"
+    } else {
+      <Icon name={icons.scissors}/>
+      "Strike this step"
+    }
+  </button>
+}

@@ -59,16 +59,17 @@ view Nests() {
     <path class="egg" d="M30 6c2 -12 -2 -24 -9 -25s-15 9 -17 21a13 13 0 0 0 26 4z"/>
     <use href="#straw"/>
   </g>
+  <path id="shell" class="egg" d="M-13 -5l6 5l4 -7l6 7l4 -6l6 4q0 17 -13 17t-13 -20z"/>
   <g id="smashed-nest" class="inked">
+    <use href="#straw" transform="translate(14 -24) rotate(-152) scale(0.72)"/>
     <path
       class="yolk"
-      transform="scale(1.14)"
-      d="M-44 -4q-6 -14 12 -13q-8 -24 12 -15q8 4 12 -4q10 -12 16 2q4 8 14 2q18 -6 12 14q18 2 10 16q8 22 -8 30q-6 14 -22 8q-14 10 -28 0q-22 6 -22 -12q-14 -12 -8 -28z"
+      d="M-30 -8q-22 -8 -17 -20q8 -8 20 6q6 4 6 -8q4 -16 14 -2q4 10 14 6q14 -4 14 6q2 6 14 2q16 0 12 12q-4 6 -12 8q-4 6 8 14q10 14 -4 16q-8 0 -14 -4q-8 0 -8 10q-4 16 -14 4q-4 -12 -12 -6q-18 14 -22 2q0 -6 6 -14q0 -6 -12 -6q-14 -6 -4 -14q14 -4 11 -12z"
     />
-    <use href="#straw"/>
-    <path class="egg" d="M-30 -6l7 4l3 -8l6 6l6 -5q3 18 -10 18t-12 -15z"/>
-    <path class="egg" d="M8 -16l7 5l5 -7l3 8l8 -1q-3 16 -15 12t-8 -17z"/>
-    <path class="yolk" d="M-8 14q8 4 16 0v12q-2 6 -5 0v10q-4 7 -7 0v-12q-4 2 -4 -10z"/>
+    <path class="shine" d="M-10 -6q6 -6 14 -4"/>
+    <use href="#shell" transform="translate(-27 12) rotate(40)"/>
+    <use href="#shell" transform="translate(24 13) rotate(-125) scale(0.9)"/>
+    <use href="#shell" transform="translate(-20 -30) rotate(150) scale(0.7)"/>
   </g>
 }
 

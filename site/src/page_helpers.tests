@@ -1,0 +1,28 @@
+// Shared by the page tests.
+import test_tabs { BrowserTab, css, open_tab }
+
+// Opens the page with few frames a second, so that a whole story plays out cheaply.
+pub fn open_game(address: Str = "/") -> BrowserTab {
+  tab = open_tab(address)
+  tab.set_frame_rate(5)
+  tab
+}
+
+pub fn scores(tab: BrowserTab) -> List<Text> { tab.texts(css(".scoreboard dd")) }
+
+// The moments whose cards in the timeline match a selector.
+pub fn moments_with(tab: BrowserTab, selector: Str) -> List<Int> {
+  List
+    .filled_by(31, moment => Int(moment))
+    .filter(moment => tab.count(css("#moment-{moment}{selector}")) > 0)
+}
+
+// The square on which a drawing stands, as in "2,3". Its transform begins "translate(X Y)".
+pub fn square_of(tab: BrowserTab, selector: Str) -> Text {
+  transform = tab.attribute(css(selector), "transform") else panic("it has no transform")
+  (place, _) = (transform.strip_prefix("translate(") else panic("it isn't translated")).cut(')')
+  place.split(' ')
+    .list()
+    .map(number => "{((number.to_float() else panic("not a number")) / 100.0).floor().to_fixed(0)}")
+    .join(",")
+}

@@ -1,0 +1,68 @@
+// The yard at every moment, with a button under each to strike or restore its step.
+import icons { Icon }
+import ./figures { Ground, Piglet, Things }
+import ./game
+import ./grid { Direction }
+import ./motion { scene_at, square_size }
+import ./playhead
+import ./story { step_count }
+
+pub view Timeline() {
+  <ol class="timeline" aria-label="Timeline">
+    <li id="moment-0" class="moment" class.showing={playhead.moment == 0}>
+      <Thumbnail moment={0} label="Watch the start"/>
+      <span class="start-label">"Start"</span>
+    </li>
+    for step in 1..=step_count {
+      <StepCard step={step}/>
+    }
+  </ol>
+}
+
+view StepCard(step: Int) {
+  live is_struck = game.is_struck(step)
+  live frames = game.current.frames
+  live is_smash = @frames[step].yard.smashed_count() > @frames[step - 1].yard.smashed_count()
+  live is_blocked = @frames[step].deed is some(:blocked(_))
+
+  <li
+    id="moment-{step}"
+    class="moment"
+    class.showing={playhead.moment == step}
+    class.struck={@is_struck}
+  >
+    <Thumbnail moment={step} label="Watch step {step}"/>
+    if @is_smash {
+      <span class="sticker smash">"Crack!"</span>
+    } else if @is_blocked {
+      <span class="sticker bump">"Bump"</span>
+    }
+    <button
+      class="plain strike"
+      aria-label={if @is_struck { "Restore step {step}" } else { "Strike step {step}" }}
+      on.click={game.toggle(step)}
+    >
+      <b>{step}</b>
+      <Arrow direction={game.steps[step - 1]}/>
+      <Icon class="tool" name={if @is_struck { icons.undo_2 } else { icons.scissors }}/>
+    </button>
+  </li>
+}
+
+view Arrow(direction: Direction) {
+  <span class="arrow {direction.name}"><Icon name={icons.arrow_right}/></span>
+}
+
+view Thumbnail(moment: Int, label: Str) {
+  live scene = scene_at(game.current.frames, game.steps, F64(moment))
+  (width, height) = (grid.columns * square_size, grid.rows * square_size)
+
+  <button class="plain thumbnail" aria-label={label} on.click={playhead.watch(moment)}>
+    <svg viewBox="0 0 {width} {height}" aria-hidden="true">
+      <rect fill="url(#lawn)" width={width} height={height}/>
+      <Ground scene={@scene}/>
+      <Things scene={@scene}/>
+      <Piglet scene={@scene}/>
+    </svg>
+  </button>
+}

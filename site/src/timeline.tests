@@ -1,0 +1,54 @@
+// The first chapter, traced by hand. Its steps are DLRUUR RRURDL DDRURD DLDLLU UUULDD.
+import test_tabs { css, wait }
+import ./page_helpers { moments_with, open_game, scores, square_of }
+
+with test_tabs
+
+test "the timeline shows the piglet at every moment, and each smash and bump" {
+  tab = open_game()
+  route = List.filled_by(31, moment => square_of(tab, "#moment-{moment} .piglet")).join(" ")
+  expect route
+    == "1,2 1,3 0,3 1,3 1,2 1,1 2,1 3,1 4,1 4,0 5,0 5,1 4,1 4,2 4,3 5,3 5,2 6,2 6,3 6,3 5,3 5,4 4,4 3,4 3,3 3,2 3,1 3,0 2,0 2,1 2,2"
+  expect moments_with(tab, " .smash") == [10, 17, 24]
+  expect moments_with(tab, " .bump") == [19]
+  expect scores(tab) == ["0 of 3 nests whole", "1 square off the scale", "2 left"]
+}
+
+test "striking a step replays from it, and restoring it brings back the same timeline" {
+  tab = open_game()
+  tab.type("Moment", "20")
+  before = List.filled_by(31, moment => square_of(tab, "#moment-{moment} .piglet"))
+  tab.click("Strike step 3")
+  expect moments_with(tab, ".struck") == [3] and moments_with(tab, ".showing") == [3]
+  expect tab.is_visible("Pause") and tab.is_visible("Struck out. This step never happened.")
+  expect scores(tab) == ["3 of 3 nests whole", "On the scale", "1 left"]
+  tab.click("Restore step 3")
+  expect List.filled_by(31, moment => square_of(tab, "#moment-{moment} .piglet")) == before
+  expect scores(tab) == ["0 of 3 nests whole", "1 square off the scale", "2 left"]
+}
+
+test "a strike beyond the allowance is refused, until another is restored" {
+  tab = open_game()
+  for step in [29, 30, 1] { tab.click("Strike step {step}") }
+  expect moments_with(tab, ".struck") == [29, 30]
+  expect tab.is_visible("No strikes left. Restore a step first.")
+  tab.click("Restore step 29")
+  tab.click("Strike step 1")
+  expect moments_with(tab, ".struck") == [1, 30]
+  tab.click("Restore all")
+  expect moments_with(tab, ".struck") == [] and tab.is_disabled("Restore all")
+}
+
+test "a picture in the timeline plays its step, which can then be struck from under the yard" {
+  tab = open_game()
+  tab.click("Watch step 7")
+  wait(2s)
+  expect square_of(tab, ".stage > .piglet") == "3,1" and moments_with(tab, ".showing") == [7]
+  tab.click("Strike this step")
+  tab.click("Watch step 7")
+  expect moments_with(tab, ".struck") == [7]
+  tab.click("Restore this step")
+  expect moments_with(tab, ".struck") == []
+  tab.click("Watch the start")
+  expect tab.is_disabled("Strike this step")
+}

@@ -1,0 +1,76 @@
+.timeline {
+  display: grid;
+  grid-template-columns: repeat(6, minmax(0, 1fr));
+  gap: 7px;
+  margin: 0;
+  padding: 0;
+  list-style: none;
+}
+
+.moment {
+  position: relative;
+  margin: 0;
+  border: 1px solid var(--edge);
+  border-radius: 8px;
+  background: var(--leaf);
+}
+
+.moment.showing { box-shadow: 0 0 0 3px var(--foreground); }
+
+.moment .thumbnail { display: block; width: 100%; min-height: 0; padding: 0; border-radius: 7px 7px 0 0; overflow: hidden; }
+.thumbnail svg { display: block; width: 100%; height: auto; }
+
+/* The piglet is drawn larger than life here, so that it's the first thing that the eye finds. */
+.thumbnail .piglet use { scale: 1.45; --skin: #ff9db3; }
+
+.moment .strike, .start-label {
+  display: flex;
+  align-items: center;
+  gap: 0.3rem;
+  width: 100%;
+  min-height: 1.6rem;
+  padding: 0 0.4rem;
+  border-radius: 0 0 7px 7px;
+  font-size: 0.85rem;
+}
+
+.start-label { font-weight: 700; }
+.strike svg { width: 0.95rem; height: 0.95rem; }
+.strike .tool { margin-inline-start: auto; color: var(--primary-text); }
+.moment .strike:hover { background: var(--primary); color: var(--primary-foreground); }
+.moment .strike:hover .tool { color: inherit; }
+
+.arrow { display: flex; }
+.arrow.down { rotate: 90deg; }
+.arrow.left { rotate: 180deg; }
+.arrow.up { rotate: -90deg; }
+
+.sticker {
+  position: absolute;
+  top: -5px;
+  right: -3px;
+  padding: 0 0.35rem;
+  border-radius: 5px;
+  font-size: 0.7rem;
+  font-weight: 700;
+  line-height: 1.4;
+  rotate: 4deg;
+  pointer-events: none;
+}
+
+.smash { background: #ff9d14; color: #40210a; box-shadow: 0 0 0 1.5px #4a2f23; }
+.bump { background: #fffdf5; color: #6b5144; font-weight: 400; box-shadow: 0 0 0 1px #bfa98a; }
+
+.moment.struck { border-color: var(--cut); }
+.struck .thumbnail { position: relative; }
+.struck .thumbnail svg { filter: grayscale(1); opacity: 0.4; }
+.struck .strike { color: var(--cut); }
+.struck .strike b { text-decoration: line-through; }
+
+.struck .thumbnail::after {
+  --stroke: transparent calc(50% - 3px), var(--cut) calc(50% - 2px) calc(50% + 2px), transparent calc(50% + 3px);
+  content: "";
+  position: absolute;
+  inset: 14%;
+  background: linear-gradient(to top right, var(--stroke)), linear-gradient(to top left, var(--stroke));
+}
