@@ -41,3 +41,22 @@
 .sun { fill: #ffe28a; }
 .rail-edge { stroke: #4a2f23; stroke-width: 13; }
 .rail { stroke: #c0905a; stroke-width: 7; }
+
+.ghost-piglet { --skin: #ece4ff; --snout: #cdbaf7; --ink: #6a45c9; opacity: 0.62; }
+.trail { stroke: #8a5a36; stroke-width: 8; stroke-linecap: round; stroke-dasharray: 0 20; }
+
+.crash {
+  fill: #ffb340;
+  stroke: #4a2f23;
+  stroke-width: 7;
+  stroke-linejoin: round;
+  paint-order: stroke;
+  font: 800 34px var(--font-sans);
+  text-anchor: middle;
+}
+
+@media (prefers-reduced-motion: no-preference) {
+  .crash { animation: pop 0.15s ease-out; }
+}
+
+@keyframes pop { from { scale: 0.3; } }

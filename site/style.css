@@ -11,10 +11,11 @@
   --leaf: light-dark(#fffdf7, #322824);
   --edge: light-dark(#e4d3b4, #54443c);
   --good: light-dark(#23703a, #8fdc9f);
+  --new: light-dark(#7b57d6, #a78bf5);
   --cut: light-dark(#c22d2d, #ff9189);
 }
 
-body { background: var(--paper); }
+html, body { background: var(--paper); }
 .page { max-width: 1560px; margin: 0 auto; padding: 0 1.5rem 1rem; outline: none; }
 .sprite { width: 2rem; height: 2rem; flex: none; }
 

@@ -1,27 +1,32 @@
-.timeline {
-  display: grid;
-  grid-template-columns: repeat(6, minmax(0, 1fr));
-  gap: 7px;
-  margin: 0;
-  padding: 0;
-  list-style: none;
-}
+/* There are 31 moments, so the last is alone in its row, and the footnote takes the rest of that. */
+.sheet { display: grid; grid-template-columns: repeat(6, minmax(0, 1fr)); gap: 7px; }
+.timeline { display: contents; list-style: none; }
+
+.footnote { grid-column: 2 / -1; display: flex; align-items: center; gap: 0.75rem; padding-inline-start: 0.5rem; }
+.footnote > div:first-child { flex: 1; }
+.footnote p { margin: 0; }
+.footnote .key { display: flex; align-items: center; gap: 0.3rem; font-size: 0.82rem; color: var(--muted-foreground); }
+.footnote .key .sprite { width: 1.6rem; height: 1.6rem; }
+.footnote .buttons { display: grid; gap: 0.4rem; }
 
 .moment {
   position: relative;
+  align-self: start;
   margin: 0;
   border: 1px solid var(--edge);
   border-radius: 8px;
   background: var(--leaf);
 }
 
+.moment.changed { border-color: var(--new); background: color-mix(in srgb, var(--new) 22%, var(--leaf)); }
 .moment.showing { box-shadow: 0 0 0 3px var(--foreground); }
 
 .moment .thumbnail { display: block; width: 100%; min-height: 0; padding: 0; border-radius: 7px 7px 0 0; overflow: hidden; }
 .thumbnail svg { display: block; width: 100%; height: auto; }
 
 /* The piglet is drawn larger than life here, so that it's the first thing that the eye finds. */
-.thumbnail .piglet use { scale: 1.45; --skin: #ff9db3; }
+.thumbnail svg > .piglet use { scale: 1.45; --skin: #ff9db3; }
+.thumbnail .ghost-piglet { --skin: #9c7cf0; --snout: #9c7cf0; opacity: 0.85; }
 
 .moment .strike, .start-label {
   display: flex;
@@ -45,19 +50,21 @@
 .arrow.left { rotate: 180deg; }
 .arrow.up { rotate: -90deg; }
 
-.sticker {
+.sticker, .flag {
   position: absolute;
-  top: -5px;
-  right: -3px;
   padding: 0 0.35rem;
   border-radius: 5px;
   font-size: 0.7rem;
   font-weight: 700;
   line-height: 1.4;
-  rotate: 4deg;
   pointer-events: none;
 }
 
+.sticker { top: -5px; right: -3px; rotate: 4deg; }
+.flag { top: -6px; left: -3px; display: flex; align-items: center; gap: 0.2rem; background: #6a45c9; color: #fff; }
+.flag svg { width: 0.75rem; height: 0.75rem; rotate: 90deg; }
+
+.flag + .sticker { top: 1rem; }
 .smash { background: #ff9d14; color: #40210a; box-shadow: 0 0 0 1.5px #4a2f23; }
 .bump { background: #fffdf5; color: #6b5144; font-weight: 400; box-shadow: 0 0 0 1px #bfa98a; }
 

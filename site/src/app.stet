@@ -1,8 +1,7 @@
-import icons { Icon }
 import widgets/toasts
 import ./chapters { chapters }
 import ./controls { Caption, StrikeButton, Transport }
-import ./game
+import ./footnote { Footnote }
 import ./playhead
 import ./scoreboard { Badge, Scoreboard }
 import ./sprites { Sprites }
@@ -32,11 +31,10 @@ view Page() {
       </section>
       <section class="history" aria-label="The history">
         <Scoreboard/>
-        <Timeline/>
-        <button disabled={game.current.struck.is_empty()} on.click={game.restore_all()}>
-          <Icon name={icons.undo_2}/>
-          "Restore all"
-        </button>
+        <div class="sheet">
+          <Timeline/>
+          <Footnote/>
+        </div>
       </section>
     </main>
     <toasts.ToastList/>

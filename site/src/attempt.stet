@@ -80,6 +80,17 @@ pub fn Attempt.departure(self) -> Int? {
   none
 }
 
+// The moment from which a story that had departed is the same as the old one again, to the end.
+pub fn Attempt.reunion(self) -> Int? {
+  for moment in reverse 0..=step_count {
+    if @differs_at(moment) {
+      return if moment < step_count { moment + 1 } else { none }
+    }
+  }
+
+  none
+}
+
 // The step that smashes the first eggs.
 pub fn Attempt.first_smash(self) -> Int? {
   @frames.find_where(frame => frame.yard.smashed_count() > 0).map(moment => Int(moment))

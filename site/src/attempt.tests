@@ -35,6 +35,16 @@ test "the story departs at the first strike that changes something" {
   expect attempt.departure() == 6
 }
 
+test "a story rejoins the old one when the fence makes up the difference" {
+  recording = recording_from(["S . . e"], "RLLRRRLL")
+  var attempt = Attempt(Rampage.checked(recording, 2) else panic("this has a repair"))
+  expect attempt.reunion() is none
+  attempt.strike(2)
+  expect attempt.departure() == 2 and attempt.reunion() == 3
+  attempt.strike(8)
+  expect attempt.departure() == 2 and attempt.reunion() is none
+}
+
 type SmallStep = Int where 1 <= it <= 7
 
 test "the same strikes always give the same story, however they were reached" (

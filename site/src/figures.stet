@@ -43,3 +43,13 @@ table side_shown(facing: Direction) -> Literal {
   :down           => "front"
   :left or :right => "side"
 }
+
+// Draws the piglet where it was in the old story, unless it's in the same place in the new.
+pub view Ghost(old_scene: Scene, scene: Scene) {
+  is_apart = old_scene.after.yard.piglet != scene.after.yard.piglet
+    or (scene.progress < 1.0 and old_scene.before.yard.piglet != scene.before.yard.piglet)
+
+  if is_apart {
+    <g class="ghost-piglet"><Piglet scene={old_scene}/></g>
+  }
+}

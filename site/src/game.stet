@@ -7,6 +7,8 @@ import ./playhead
 pub var current = Attempt(chapters[0].rampage())
 
 pub live steps = @current.rampage.recording.steps
+pub live departure = @current.departure()
+pub live reunion = @current.reunion()
 
 pub fn is_struck(step: Int) -> Bool { @current.struck.has(step) }
 

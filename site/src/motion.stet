@@ -5,6 +5,7 @@ import ./story { Frame }
 import ./yard { Thing }
 
 pub const square_size = 100
+const trail_length = 8
 
 pub data Pose { x: F64, y: F64, degrees: F64 = 0.0 }
 
@@ -56,6 +57,13 @@ pub fn Scene.thing_pose(self, index: Int) -> Pose {
     }
     else => between(from.at, to.at, share)
   }
+}
+
+// The path of the piglet's last few steps, which trails behind it.
+pub fn trail(frames: [Frame], scene: Scene, moment: Int) -> List<Pose> {
+  var poses = frames[max(moment - trail_length, 0)..moment].map(frame => pose_on(frame.yard.piglet))
+  poses.push(between(scene.before.yard.piglet, scene.after.yard.piglet, eased(scene.progress)))
+  poses
 }
 
 // Eggs are drawn whole until whatever smashes them has had time to get there.

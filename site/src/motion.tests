@@ -23,6 +23,14 @@ test "a gate swings the short way round" {
   expect scene(["S = .", ". + ."], "R", 0.5).thing_pose(0).degrees == -45.0
 }
 
+test "the trail follows the last eight steps, and ends at the piglet" {
+  recording = recording_from(["S"], "RRRRRRDDLL")
+  frames = recording.replay([])
+  poses = trail(frames, scene_at(frames, recording.steps, 9.5), 10)
+  expect poses.map(pose => pose.x)
+    == [250.0, 350.0, 450.0, 550.0, 650.0, 650.0, 650.0, 550.0, 500.0]
+}
+
 test "eggs break late in the step that smashes them" {
   expect scene(["S e"], "R", 0.3).is_nest_whole(0)
   expect not scene(["S e"], "R", 0.9).is_nest_whole(0)

@@ -1,4 +1,5 @@
 // Puts what happens in a story into words.
+import ./attempt { Attempt }
 import ./grid { Direction }
 import ./story { Frame }
 import ./yard { Deed, Kind }
@@ -31,6 +32,21 @@ fn describe_deed(deed: Deed, way: Str) -> Text {
     :pushed(kind) => "The piglet shoves {noun(kind)} {way}."
     :blocked(none) => "The piglet tries to go {way}, and bumps into the fence."
     :blocked(some(kind)) => "The piglet tries to go {way}, but {noun(kind)} won't budge."
+  }
+}
+
+// How the new story stands beside the old one.
+pub fn describe_departure(attempt: Attempt) -> Text {
+  if attempt.struck.is_empty() {
+    return "This is the story as it was recorded. Strike a step to change it."
+  }
+
+  departure =
+    attempt.departure() else return "Nothing has changed, because you've struck only bumps."
+  match attempt.reunion() {
+    some(reunion) =>
+      "The new story departs at step {departure}, but rejoins the old at step {reunion}."
+    none => "The new story departs from the old at step {departure}."
   }
 }
 

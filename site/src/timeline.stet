@@ -1,6 +1,6 @@
 // The yard at every moment, with a button under each to strike or restore its step.
 import icons { Icon }
-import ./figures { Ground, Piglet, Things }
+import ./figures { Ghost, Ground, Piglet, Things }
 import ./game
 import ./grid { Direction }
 import ./motion { scene_at, square_size }
@@ -30,8 +30,14 @@ view StepCard(step: Int) {
     class="moment"
     class.showing={playhead.moment == step}
     class.struck={@is_struck}
+    class.changed={game.current.differs_at(step)}
   >
     <Thumbnail moment={step} label="Watch step {step}"/>
+    if game.departure == step {
+      <span class="flag departure"><Icon name={icons.split}/>"Departs"</span>
+    } else if game.reunion == step {
+      <span class="flag reunion"><Icon name={icons.merge}/>"Rejoins"</span>
+    }
     if @is_smash {
       <span class="sticker smash">"Crack!"</span>
     } else if @is_blocked {
@@ -55,6 +61,7 @@ view Arrow(direction: Direction) {
 
 view Thumbnail(moment: Int, label: Str) {
   live scene = scene_at(game.current.frames, game.steps, F64(moment))
+  live old_scene = scene_at(game.current.old_frames, game.steps, F64(moment))
   (width, height) = (grid.columns * square_size, grid.rows * square_size)
 
   <button class="plain thumbnail" aria-label={label} on.click={playhead.watch(moment)}>
@@ -62,6 +69,7 @@ view Thumbnail(moment: Int, label: Str) {
       <rect fill="url(#lawn)" width={width} height={height}/>
       <Ground scene={@scene}/>
       <Things scene={@scene}/>
+      <Ghost old_scene={@old_scene} scene={@scene}/>
       <Piglet scene={@scene}/>
     </svg>
   </button>

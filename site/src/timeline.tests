@@ -52,3 +52,27 @@ test "a picture in the timeline plays its step, which can then be struck from un
   tab.click("Watch the start")
   expect tab.is_disabled("Strike this step")
 }
+
+test "the timeline marks where the new story departs, and a ghost follows the old one" {
+  tab = open_game()
+  expect moments_with(tab, ".changed") == [] and tab.count(css(".ghost-piglet")) == 0
+  tab.click("Strike step 27")
+  expect moments_with(tab, " .departure") == [27]
+  expect moments_with(tab, ".changed") == [27, 28, 29, 30]
+  expect tab.is_visible("The new story departs from the old at step 27.")
+  expect square_of(tab, "#moment-28 .ghost-piglet .piglet") == "2,0"
+  wait(3s)
+  expect square_of(tab, ".stage > .piglet") == "2,3"
+  expect square_of(tab, ".stage .ghost-piglet .piglet") == "2,2"
+}
+
+test "striking a bump changes nothing, and the bump can make up for an earlier strike" {
+  tab = open_game()
+  tab.click("Strike step 19")
+  expect moments_with(tab, ".changed") == [] and moments_with(tab, " .departure") == []
+  expect tab.is_visible("Nothing has changed, because you've struck only bumps.")
+  tab.click("Restore step 19")
+  tab.click("Strike step 18")
+  expect moments_with(tab, ".changed") == [18] and moments_with(tab, " .reunion") == [19]
+  expect tab.is_visible("The new story departs at step 18, but rejoins the old at step 19.")
+}
