@@ -1,6 +1,9 @@
 /* The colors of the drawings, which are the same by day and by night. */
 .sprites { position: absolute; width: 0; height: 0; }
 .mirrored { transform: scaleX(-1); }
+.pointing-down { rotate: 90deg; }
+.pointing-left { rotate: 180deg; }
+.pointing-up { rotate: -90deg; }
 
 .inked { stroke: var(--ink, #4a2f23); stroke-width: 3; stroke-linecap: round; stroke-linejoin: round; }
 .tail, .handle, .strands, .twine, .shine, .tuft, .rail, .rail-edge { fill: none; }
@@ -12,6 +15,7 @@
 
 .egg { fill: #fffdf5; }
 .yolk { fill: #ff9d14; }
+.legs { fill: none; stroke: #d97406; stroke-width: 5; }
 .straw { fill: #c9914d; }
 .hollow { fill: #82552d; }
 .strands { stroke: #96691f; stroke-width: 2.5; }

@@ -123,4 +123,56 @@ pub const chapters: List<Chapter> = [
     ],
     steps: "LLUDUR DDRRDU LULUUR RDRURD RDLLLL",
   },
+  Chapter {
+    title: "Enter the Goose",
+    blurb: "The goose waddles once a turn, even when the piglet bumps. A struck step takes no turn.",
+    par: 1,
+    plan: [
+      "T . . . . e .",
+      ". > . . . . .",
+      ". . . S . b .",
+      "e . H . . . .",
+      ". . . . e . W",
+    ],
+    steps: "DDLUUL URURDR ULDDRR LDDULL LULRRU",
+  },
+  Chapter {
+    title: "Wild Goose Chase",
+    blurb: "Every strike changes where the goose will be when the piglet gets there.",
+    par: 2,
+    plan: [
+      ". e . . v . T",
+      ". . b . . . .",
+      ". . . S . H e",
+      ". H . . . . .",
+      "W . . e . . .",
+    ],
+    steps: "LLLDRR DLURRL RDRLRU RULLUL ULLDRR",
+  },
+  Chapter {
+    title: "Sauce for the Gander",
+    blurb: "Two geese, and neither of them has ever given way to anyone.",
+    par: 3,
+    plan: [
+      ". . v . e . T",
+      "e . . . . b .",
+      ". H . S . . .",
+      ". . . . . . <",
+      "T . . . . e .",
+    ],
+    steps: "DDLLUL UURDRU RLRURD UDDLLU LRURDD",
+  },
+  Chapter {
+    title: "The Whole Hog",
+    blurb: "Bales, buckets, a gate and a goose. Four steps have to go.",
+    par: 4,
+    plan: [
+      ". . e . . . T",
+      ". b . . = + .",
+      ". . . S . . e",
+      "e . H . b . .",
+      "W . . e . . <",
+    ],
+    steps: "DRUULU LDLDLD LURUDD RDRDLU DRDLUR",
+  },
 ]

@@ -17,19 +17,21 @@ pub view Things(scene: Scene) {
     // A gate draws its own post, so that the post is always on top.
     if thing.kind == :post { continue }
     <g transform={scene.thing_pose(i).transform()}>
-      <use href="#{sprite_of(thing.kind)}"/>
+      <use href="#{sprite_of(thing.kind)}" class.mirrored={thing.kind == :goose(:left)}/>
+      if thing.kind is :goose(heading) { <use href="#pointer" class="pointing-{heading.name}"/> }
       if thing.kind is :gate(_) { <use href="#post"/> }
     </g>
   }
 }
 
 table sprite_of(kind: Kind) -> Literal {
-  :bale    => "bale"
-  :bucket  => "bucket"
-  :gate(_) => "gate"
-  :post    => "post"
-  :tree    => "tree"
-  :trough  => "trough"
+  :bale     => "bale"
+  :bucket   => "bucket"
+  :gate(_)  => "gate"
+  :goose(_) => "goose"
+  :post     => "post"
+  :tree     => "tree"
+  :trough   => "trough"
 }
 
 pub view Piglet(scene: Scene) {

@@ -42,12 +42,13 @@ fn mark_at(yard: Yard, square: Square) -> Text {
 }
 
 table mark_of(kind: Kind) -> Str {
-  :bale    => "H"
-  :bucket  => "b"
-  :gate(_) => "="
-  :post    => "+"
-  :tree    => "T"
-  :trough  => "W"
+  :bale     => "H"
+  :bucket   => "b"
+  :gate(_)  => "="
+  :goose(_) => "G"
+  :post     => "+"
+  :tree     => "T"
+  :trough   => "W"
 }
 
 // Fills the recording out by bumping into the top fence, so the steps should end on the top row.

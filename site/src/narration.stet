@@ -31,6 +31,7 @@ fn describe_deed(deed: Deed, way: Str) -> Text {
     :pushed(:gate(_)) => "The piglet barges {way} through a gate."
     :pushed(kind) => "The piglet shoves {noun(kind)} {way}."
     :blocked(none) => "The piglet tries to go {way}, and bumps into the fence."
+    :blocked(some(:goose(_))) => "The piglet tries to go {way}, and is honked at by a goose."
     :blocked(some(kind)) => "The piglet tries to go {way}, but {noun(kind)} won't budge."
   }
 }
@@ -51,10 +52,11 @@ pub fn describe_departure(attempt: Attempt) -> Text {
 }
 
 table noun(kind: Kind) -> Str {
-  :bale    => "a bale"
-  :bucket  => "a bucket"
-  :gate(_) => "a gate"
-  :post    => "a gatepost"
-  :tree    => "a tree"
-  :trough  => "the trough"
+  :bale     => "a bale"
+  :bucket   => "a bucket"
+  :gate(_)  => "a gate"
+  :goose(_) => "a goose"
+  :post     => "a gatepost"
+  :tree     => "a tree"
+  :trough   => "the trough"
 }

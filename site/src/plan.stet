@@ -2,6 +2,7 @@
 //
 //     S  the scale, with the piglet on it    H  a hay bale    +  a gatepost             T  a tree
 //     e  a nest of eggs                      b  a bucket      =  the gate beside one    W  a trough
+//     ^ > v <  a goose, heading that way
 import ./grid { Direction, Square }
 import ./yard { Kind, Nest, Thing, Yard }
 
@@ -38,6 +39,10 @@ table kind_marked(mark: Str) -> Kind? {
   "+"  => :post
   "T"  => :tree
   "W"  => :trough
+  "^"  => :goose(:up)
+  ">"  => :goose(:right)
+  "v"  => :goose(:down)
+  "<"  => :goose(:left)
   else => none
 }
 

@@ -90,6 +90,20 @@ view Movables() {
     <ellipse class="tin-inside" cy="-14" rx="28" ry="9"/>
   </g>
 
+  <g id="goose" class="inked">
+    <path class="legs" d="M-8 22v13h9M6 22v13h9"/>
+    <path class="yolk" d="M24 -35l15 6l-14 5z"/>
+    <path
+      class="egg"
+      d="M-36 -6q12 8 26 2q14 -4 15 -10v-14a11 11 0 0 1 22 -1q0 6 -7 10q8 14 6 24q-4 20 -28 20q-28 0 -34 -31z"
+    />
+    <path class="handle" d="M-18 7q10 13 26 2"/>
+    <path class="dots" d="M17 -31h0"/>
+  </g>
+
+  // This shows which way a goose will go next.
+  <path id="pointer" class="inked yolk" d="M44 -10l12 10l-12 10z"/>
+
   // A gate is the exception: the origin is its post, and it reaches over the square to the right.
   <g id="gate" class="inked">
     <path class="paint" d="M8 -19h130v9h-130zM8 -4.5h130v9h-130zM8 10h130v9h-130z"/>

@@ -15,6 +15,12 @@ test "a blocked step uses its turn and isn't tried again, but a struck one uses 
   expect frames[2].deed == some(:blocked(some(:tree))) and frames[3].deed is none
 }
 
+test "a goose moves in a blocked step's turn, but a struck step has no turn to move in" {
+  recording = recording_from(["S >"], "UUU")
+  expect sketch(recording.replay([])[3].yard) == ["P . . . G . ."]
+  expect sketch(recording.replay([2])[3].yard) == ["P . . G . . ."]
+}
+
 test "the first step and the last can be struck" {
   recording = recording_from(["S"], "R" + "U".repeat(28) + "R")
   expect not recording.is_repaired_by([1]) and not recording.is_repaired_by([30])

@@ -1,8 +1,16 @@
 // What's in the farmyard, and what one step of the piglet's does to it.
 import ./grid { Direction, Square, opposite }
 
-// A gate stands on a square beside its post, and swings round that post.
-pub type Kind = bale | bucket | gate(post: Square) | post | tree | trough
+// A gate stands on a square beside its post, and swings round that post. A goose is the only
+// thing that moves by itself.
+pub type Kind =
+  | bale
+  | bucket
+  | gate(post: Square)
+  | goose(heading: Direction)
+  | post
+  | tree
+  | trough
 
 pub data Thing { kind: Kind, at: Square }
 pub data Nest { at: Square, is_whole: Bool = true }
@@ -49,12 +57,17 @@ pub fn Yard.is_repaired(self) -> Bool {
   @is_piglet_home() and @nests.all(nest => nest.is_whole)
 }
 
-// Plays one turn, in which the piglet tries to go one square in `direction`.
+// Plays one turn. The piglet tries to go one square in `direction`, and then the geese move,
+// whether it got anywhere or not.
 pub fn Yard.take_turn(edit self, direction: Direction) -> Deed {
   claim never panics
   claim terminates
   claim @piglet == if result is :blocked(_) { old @piglet } else { (old @piglet).toward(direction) }
-  claim if result is :blocked(_) { identical(self, old self) }
+
+  // A blocked step smashes nothing, and only the geese move.
+  claim if result is :blocked(_) {
+    @nests == old @nests and only_geese_differ(@things, old @things)
+  }
 
   // Nothing appears or vanishes, and eggs never mend.
   claim @scale == old @scale and @things.size == old @things.size
@@ -64,6 +77,27 @@ pub fn Yard.take_turn(edit self, direction: Direction) -> Deed {
     if nest.is_whole { (old @nests)[i].is_whole }
   }
 
+  deed = @barge(direction)
+  for index in 0..@things.size { @waddle(index) }
+  deed
+}
+
+spec fn only_geese_differ(now: [Thing], before: [Thing]) -> Bool {
+  every i, thing in before { thing.kind is :goose(_) or now.get(i) == thing }
+}
+
+// A goose goes straight on, or spends its turn in turning round. It never treads on eggs.
+fn Yard.waddle(edit self, index: Int) {
+  :goose(heading) = @things[index].kind else return
+  ahead = @things[index].at.toward(heading)
+  if @is_clear(ahead) and not @nests.any(nest => nest.at == ahead) {
+    @things[index].at = ahead
+  } else {
+    @things[index].kind = :goose(opposite(heading))
+  }
+}
+
+fn Yard.barge(edit self, direction: Direction) -> Deed {
   ahead = @piglet.toward(direction)
   if not ahead.is_in_yard() { return :blocked(none) }
 
@@ -111,7 +145,7 @@ fn Yard.path_of(self, thing: Thing, direction: Direction) -> List<Square> {
       landing = post.toward(direction)
       if is_side_on and @is_clear(landing) { [next, landing] } else { [] }
     }
-    :post | :tree | :trough => []
+    :goose(_) | :post | :tree | :trough => []
   }
 }
 

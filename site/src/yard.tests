@@ -48,6 +48,19 @@ test "a gate won't swing from its end, or into something" {
   expect sketch(after(["S = e", ". + b"], "R")) == ["P = e . . . ."]
 }
 
+test "a goose waddles once a turn, and turns round at eggs, things, the piglet and the fence" {
+  expect sketch(after(["S > . . e"], "UU")) == ["P . . G e . ."]
+  expect sketch(after(["S > . . e"], "UUUU")) == ["P . G . e . ."]
+  expect sketch(after(["S . . > H"], "UU")) == ["P . G . H . ."]
+  expect sketch(after(["S . . . . . >"], "UU")) == ["P . . . . G ."]
+  expect sketch(after(["S . <"], "RU")) == ["S P . G . . ."]
+}
+
+test "a goose can't be pushed, and stops a bucket" {
+  expect sketch(after(["S >"], "R")) == ["P . G . . . ."]
+  expect sketch(after(["S b . . > . e"], "R")) == ["S P . b . G e"]
+}
+
 test "a yard is repaired only with whole eggs and the piglet on the scale" {
   expect after(["S . e"], "RL").is_repaired()
   expect not after(["S . e"], "R").is_repaired()
