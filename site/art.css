@@ -46,7 +46,7 @@
 .rail-edge { stroke: #4a2f23; stroke-width: 13; }
 .rail { stroke: #c0905a; stroke-width: 7; }
 
-.ghost-piglet { --skin: #ece4ff; --snout: #cdbaf7; --ink: #6a45c9; opacity: 0.62; }
+.ghost-piglet { --skin: #d9c9ff; --snout: #b79cf7; --ink: #5b36bd; opacity: 0.72; }
 .trail { stroke: #8a5a36; stroke-width: 8; stroke-linecap: round; stroke-dasharray: 0 20; }
 
 .crash {

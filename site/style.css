@@ -1,6 +1,8 @@
 @import "stet/look";
 @import "./art.css";
 @import "./timeline.css";
+@import "./prizes.css";
+@import "./dialogs.css";
 
 @palette { color: #c23d62; gray: warm }
 

@@ -22,7 +22,7 @@
 .moment.showing { box-shadow: 0 0 0 3px var(--foreground); }
 
 .moment .thumbnail { display: block; width: 100%; min-height: 0; padding: 0; border-radius: 7px 7px 0 0; overflow: hidden; }
-.thumbnail svg { display: block; width: 100%; height: auto; }
+.miniature { display: block; width: 100%; height: auto; }
 
 /* The piglet is drawn larger than life here, so that it's the first thing that the eye finds. */
 .thumbnail svg > .piglet use { scale: 1.45; --skin: #ff9db3; }

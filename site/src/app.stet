@@ -1,14 +1,20 @@
+import icons { Icon }
+import site
 import widgets/toasts
-import ./chapters { chapters }
 import ./controls { Caption, StrikeButton, Transport }
 import ./footnote { Footnote }
+import ./game
+import ./picker { Picker }
 import ./playhead
+import ./rosette { Banner }
 import ./scoreboard { Badge, Scoreboard }
 import ./sprites { Sprites }
 import ./stage { Stage }
 import ./timeline { Timeline }
 
-task open_with_the_rampage { playhead.play_from(1) }
+const config = site.Config { base: "./" }
+
+var is_picking = false
 
 view Page() {
   <div class="page">
@@ -17,11 +23,14 @@ view Page() {
     <main>
       <section class="story" aria-label="The yard">
         <hgroup>
-          <h2>{chapters[0].title}</h2>
-          <p>{chapters[0].blurb}</p>
+          <h2>{game.choice.title()}</h2>
+          <p>{game.choice.blurb()}</p>
         </hgroup>
         <div class="theater">
-          <Stage/>
+          <div class="proscenium">
+            <Stage/>
+            if playhead.has_ended and game.current.is_won() { <Banner/> }
+          </div>
           <Transport/>
         </div>
         <div class="narrator">
@@ -37,6 +46,7 @@ view Page() {
         </div>
       </section>
     </main>
+    if @is_picking { <Picker on.close={@is_picking = false}/> }
     <toasts.ToastList/>
   </div>
 }
@@ -46,5 +56,6 @@ view Masthead() {
     <Badge sprite="piglet-front"/>
     <h1>"Undo the Piglet"</h1>
     <p>"Strike out a few steps, so that the eggs stay whole and the piglet ends on the scale."</p>
+    <button on.click={@is_picking = true}><Icon name={icons.book_open}/>"Rampages"</button>
   </header>
 }

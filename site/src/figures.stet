@@ -1,7 +1,17 @@
 // Draws what's in a yard. The large picture and the timeline's small ones share these.
 import ./grid { Direction }
-import ./motion { Scene, pose_on }
+import ./motion { Scene, pose_on, square_size }
 import ./yard { Kind }
+
+// A bare lawn for a small picture of a yard.
+pub view Miniature(children: view()) {
+  (width, height) = (grid.columns * square_size, grid.rows * square_size)
+
+  <svg class="miniature" viewBox="0 0 {width} {height}" aria-hidden="true">
+    <rect fill="url(#lawn)" width={width} height={height}/>
+    children()
+  </svg>
+}
 
 // The scale and the nests, which everything else passes over.
 pub view Ground(scene: Scene) {

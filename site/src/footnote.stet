@@ -7,7 +7,10 @@ import ./scoreboard { Badge }
 pub view Footnote() {
   <div class="footnote">
     <div>
-      <p role="status">{narration.describe_departure(game.current)}</p>
+      <p role="status">
+        if game.current.is_won() { <b class="success">"Repaired! "</b> }
+        {narration.describe_departure(game.current)}
+      </p>
       if game.departure is not none {
         <p class="key">
           <span class="ghost-piglet"><Badge sprite="piglet-side"/></span>

@@ -1,14 +1,45 @@
 // The rampage that's being played, and the player's attempt at it.
+import router
+import storage
 import widgets/toasts
 import ./attempt { Attempt }
-import ./chapters { chapters }
+import ./choice { Choice }
 import ./playhead
+import ./progress { Progress }
 
-pub var current = Attempt(chapters[0].rampage())
+live saved = storage.slot("piglet-progress", Progress {})
+pub live progress = @saved.value
+
+pub var choice = wanted_choice()
+pub var current = @progress.resume(@choice)
 
 pub live steps = @current.rampage.recording.steps
 pub live departure = @current.departure()
 pub live reunion = @current.reunion()
+
+// The address says which rampage is open, so that it can be shared and Back works.
+fn wanted_choice() -> Choice {
+  Choice.named(router.query("rampage") else "") else @progress.first_unrepaired() else :chapter(0)
+}
+
+task follow_address {
+  restart on router.url
+
+  wanted = wanted_choice()
+  if wanted != @choice {
+    @choice = wanted
+    @current = @progress.resume(wanted)
+  }
+
+  router.replace(address_of(wanted))
+  playhead.play_from(1)
+}
+
+fn address_of(choice: Choice) -> Href { "?rampage={choice.name()}" }
+
+pub fn go_to(choice: Choice) { router.push(address_of(choice)) }
+
+pub fn go_on() { go_to(@progress.after(@choice)) }
 
 pub fn is_struck(step: Int) -> Bool { @current.struck.has(step) }
 
@@ -23,10 +54,17 @@ pub fn toggle(step: Int) {
     }
   }
 
+  save()
   playhead.play_from(step)
 }
 
 pub fn restore_all() {
   @current = Attempt(@current.rampage)
+  save()
   playhead.jump_to(0)
+}
+
+fn save() {
+  (name, attempt) = (@choice.name(), @current)
+  @saved.change(it => it.note(name, attempt))
 }

@@ -1,9 +1,9 @@
 // The yard at every moment, with a button under each to strike or restore its step.
 import icons { Icon }
-import ./figures { Ghost, Ground, Piglet, Things }
+import ./figures { Ghost, Ground, Miniature, Piglet, Things }
 import ./game
 import ./grid { Direction }
-import ./motion { scene_at, square_size }
+import ./motion { scene_at }
 import ./playhead
 import ./story { step_count }
 
@@ -62,15 +62,13 @@ view Arrow(direction: Direction) {
 view Thumbnail(moment: Int, label: Str) {
   live scene = scene_at(game.current.frames, game.steps, F64(moment))
   live old_scene = scene_at(game.current.old_frames, game.steps, F64(moment))
-  (width, height) = (grid.columns * square_size, grid.rows * square_size)
 
   <button class="plain thumbnail" aria-label={label} on.click={playhead.watch(moment)}>
-    <svg viewBox="0 0 {width} {height}" aria-hidden="true">
-      <rect fill="url(#lawn)" width={width} height={height}/>
+    <Miniature>
       <Ground scene={@scene}/>
       <Things scene={@scene}/>
       <Ghost old_scene={@old_scene} scene={@scene}/>
       <Piglet scene={@scene}/>
-    </svg>
+    </Miniature>
   </button>
 }

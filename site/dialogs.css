@@ -1,0 +1,39 @@
+dialog { background: var(--paper); }
+dialog header { display: flex; align-items: center; justify-content: space-between; }
+dialog h2 { margin: 0; }
+h2, h3 { font-family: var(--font-heading); }
+
+dialog.picker { width: min(60rem, 100vw - 1.5rem); max-width: none; }
+
+.chapters {
+  display: grid;
+  grid-template-columns: repeat(auto-fill, minmax(8.5rem, 1fr));
+  gap: 0.7rem;
+  margin: 0;
+  padding: 0;
+  list-style: none;
+}
+
+.chapters li { margin: 0; }
+
+.chapters .chapter {
+  position: relative;
+  display: grid;
+  grid-template-columns: minmax(0, 1fr);
+  align-content: start;
+  gap: 0.1rem;
+  width: 100%;
+  height: 100%;
+  padding: 0.35rem;
+  border: 1px solid var(--edge);
+  border-radius: var(--radius);
+  background: var(--leaf);
+  font-size: 0.85rem;
+  text-align: start;
+}
+
+.chapter .miniature { margin-bottom: 0.2rem; border-radius: 6px; }
+.chapter small { color: var(--muted-foreground); }
+.chapter .rosette { position: absolute; top: -0.4rem; right: -0.3rem; }
+.chapters .chapter:hover { border-color: var(--primary); }
+.chapters .chapter[aria-current="true"] { box-shadow: 0 0 0 3px var(--foreground); }
