@@ -37,3 +37,6 @@ dialog.picker { width: min(60rem, 100vw - 1.5rem); max-width: none; }
 .chapter .rosette { position: absolute; top: -0.4rem; right: -0.3rem; }
 .chapters .chapter:hover { border-color: var(--primary); }
 .chapters .chapter[aria-current="true"] { box-shadow: 0 0 0 3px var(--foreground); }
+
+.wild { display: flex; flex-wrap: wrap; align-items: center; gap: 0.5rem; }
+.wild p { flex: 1 1 18rem; margin: 0; }

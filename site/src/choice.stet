@@ -1,35 +1,47 @@
 // Which rampage to play.
 import ./chapters { chapters }
+import ./inventor { Par }
 import ./rampage { Rampage }
+import ./wild { Seed, wild_rampage }
 
-pub type Choice = chapter(index: Int)
+pub type Choice = chapter(index: Int) | wild(par: Par, seed: Seed)
 
 // A choice's name is in the page's address, and in what's saved.
 pub fn Choice.name(self) -> Text {
   match self {
     :chapter(index) => "{index + 1}"
+    :wild(par, seed) => "{par}-{seed}"
   }
 }
 
 pub fn Choice.named(name: Str) -> Choice? {
-  number = try name.to_int()
+  (first, second) = name.cut('-')
+  number = try first.to_int()
+  if second is some(seed) {
+    return Choice.wild(try Par.of(number), try Seed.of(try seed.to_int()))
+  }
+
   if 1 <= number <= chapters.size { Choice.chapter(number - 1) } else { none }
 }
 
 pub fn Choice.title(self) -> Text {
   match self {
     :chapter(index) => "{index + 1}. {chapters[index].title}"
+    :wild(_, seed) => "Wild Rampage No. {seed}"
   }
 }
 
 pub fn Choice.blurb(self) -> Text {
   match self {
     :chapter(index) => chapters[index].blurb
+    :wild(_, _) =>
+      "This one was made up on the spot. Send a friend the address, and they'll get it too."
   }
 }
 
 pub fn Choice.rampage(self) -> Rampage {
   match self {
     :chapter(index) => chapters[index].rampage()
+    :wild(par, seed) => wild_rampage(par, seed)
   }
 }

@@ -6,6 +6,7 @@ import ./attempt { Attempt }
 import ./choice { Choice }
 import ./playhead
 import ./progress { Progress }
+import ./wild { Seed, seed_count }
 
 live saved = storage.slot("piglet-progress", Progress {})
 pub live progress = @saved.value
@@ -39,7 +40,9 @@ fn address_of(choice: Choice) -> Href { "?rampage={choice.name()}" }
 
 pub fn go_to(choice: Choice) { router.push(address_of(choice)) }
 
-pub fn go_on() { go_to(@progress.after(@choice)) }
+pub fn go_on() { go_to(@progress.after(@choice, new_seed())) }
+
+pub fn new_seed() -> Seed { Random.below(seed_count) }
 
 pub fn is_struck(step: Int) -> Bool { @current.struck.has(step) }
 

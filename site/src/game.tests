@@ -1,7 +1,7 @@
 // Choosing rampages, winning them and coming back. Striking step 3 repairs the first chapter, and
 // in the repaired story step 11 is a bump.
 import test_tabs { BrowserTab, css, wait }
-import ./page_helpers { moments_with, open_game, scores }
+import ./page_helpers { moments_with, open_game, route, scores }
 
 with test_tabs
 
@@ -59,6 +59,15 @@ test "an address that names no rampage opens the first that isn't repaired" {
   tab.click("Strike step 3")
   tab.visit("/?rampage=99")
   expect title(tab) == "2. Kick the Bucket" and tab.address().ends_with("?rampage=2")
+}
+
+test "a wild rampage has its own address, which opens the same one in another browser" {
+  tab = open_game()
+  tab.click("Rampages")
+  tab.click("Wild, par 2")
+  expect title(tab).starts_with("Wild Rampage") and tab.is_visible("Strikes, par 2")
+  friend = test_tabs.open_tab(tab.address(), browser: "friend")
+  expect title(friend) == title(tab) and route(friend) == route(tab)
 }
 
 test "saved strikes that break the rules are dropped" {

@@ -26,3 +26,8 @@ pub fn square_of(tab: BrowserTab, selector: Str) -> Text {
     .map(number => "{((number.to_float() else panic("not a number")) / 100.0).floor().to_fixed(0)}")
     .join(",")
 }
+
+// The piglet's square in each of the timeline's pictures.
+pub fn route(tab: BrowserTab) -> Text {
+  List.filled_by(31, moment => square_of(tab, "#moment-{moment} .miniature > .piglet")).join(" ")
+}

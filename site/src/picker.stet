@@ -27,6 +27,14 @@ pub view Picker(on.close) {
         <li><ChapterTile index={index} on.pick={pick(:chapter(index))}/></li>
       }
     </ol>
+    <div class="wild">
+      <p><b>"Wild rampages"</b>" are made up on the spot, and they never run out."</p>
+      for par in 1..=4 {
+        <button on.click={pick(:wild(par, game.new_seed()))}>
+          <Icon name={icons.dices}/>"Wild, par {par}"
+        </button>
+      }
+    </div>
   </dialog.Dialog>
 }
 

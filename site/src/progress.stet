@@ -3,6 +3,7 @@ import json { Json }
 import ./attempt { Attempt }
 import ./chapters { chapters }
 import ./choice { Choice }
+import ./wild { Seed }
 
 // `best` has the fewest strikes that have repaired a rampage, and `struck` has the present ones.
 pub data Progress { best: Map<Text, Int> = Map(), struck: Map<Text, List<Int>> = Map() }
@@ -39,8 +40,11 @@ pub fn Progress.first_unrepaired(self) -> Choice? {
   none
 }
 
-// What to play after a win.
-pub fn Progress.after(self, choice: Choice) -> Choice {
-  if choice is :chapter(index) and index + 1 < chapters.size { return :chapter(index + 1) }
-  @first_unrepaired() else :chapter(0)
+// What to play after a win. The seed is used if that's a wild rampage.
+pub fn Progress.after(self, choice: Choice, seed: Seed) -> Choice {
+  match choice {
+    :chapter(index) if index + 1 < chapters.size => :chapter(index + 1)
+    :chapter(_) => @first_unrepaired() else :wild(3, seed)
+    :wild(par, _) => :wild(par, seed)
+  }
 }

@@ -1,13 +1,12 @@
 // The first chapter, traced by hand. Its steps are DLRUUR RRURDL DDRURD DLDLLU UUULDD.
 import test_tabs { css, wait }
-import ./page_helpers { moments_with, open_game, scores, square_of }
+import ./page_helpers { moments_with, open_game, route, scores, square_of }
 
 with test_tabs
 
 test "the timeline shows the piglet at every moment, and each smash and bump" {
   tab = open_game()
-  route = List.filled_by(31, moment => square_of(tab, "#moment-{moment} .piglet")).join(" ")
-  expect route
+  expect route(tab)
     == "1,2 1,3 0,3 1,3 1,2 1,1 2,1 3,1 4,1 4,0 5,0 5,1 4,1 4,2 4,3 5,3 5,2 6,2 6,3 6,3 5,3 5,4 4,4 3,4 3,3 3,2 3,1 3,0 2,0 2,1 2,2"
   expect moments_with(tab, " .smash") == [10, 17, 24]
   expect moments_with(tab, " .bump") == [19]
@@ -17,13 +16,13 @@ test "the timeline shows the piglet at every moment, and each smash and bump" {
 test "striking a step replays from it, and restoring it brings back the same timeline" {
   tab = open_game()
   tab.type("Moment", "20")
-  before = List.filled_by(31, moment => square_of(tab, "#moment-{moment} .piglet"))
+  before = route(tab)
   tab.click("Strike step 3")
   expect moments_with(tab, ".struck") == [3] and moments_with(tab, ".showing") == [3]
   expect tab.is_visible("Pause") and tab.is_visible("Struck out. This step never happened.")
   expect scores(tab) == ["3 of 3 nests whole", "On the scale", "1 left"]
   tab.click("Restore step 3")
-  expect List.filled_by(31, moment => square_of(tab, "#moment-{moment} .piglet")) == before
+  expect route(tab) == before
   expect scores(tab) == ["0 of 3 nests whole", "1 square off the scale", "2 left"]
 }
 

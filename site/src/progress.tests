@@ -1,0 +1,12 @@
+test "after the last chapter comes one that was skipped, and then a wild rampage" {
+  var progress = Progress {}
+  for number in 1..=12 {
+    if number != 5 { progress.best["{number}"] = 4 }
+  }
+
+  expect progress.after(:chapter(0), 9) == :chapter(1)
+  expect progress.after(:chapter(11), 9) == :chapter(4)
+  progress.best["5"] = 2
+  expect progress.after(:chapter(11), 9) == :wild(3, 9)
+  expect progress.after(:wild(2, 1), 9) == :wild(2, 9)
+}
