@@ -14,6 +14,7 @@
   --edge: light-dark(#e4d3b4, #54443c);
   --good: light-dark(#23703a, #8fdc9f);
   --new: light-dark(#7b57d6, #a78bf5);
+  --gold: light-dark(#96600a, #ffce57);
   --cut: light-dark(#c22d2d, #ff9189);
 }
 

@@ -7,7 +7,8 @@
 .footnote p { margin: 0; }
 .footnote .key { display: flex; align-items: center; gap: 0.3rem; font-size: 0.82rem; color: var(--muted-foreground); }
 .footnote .key .sprite { width: 1.6rem; height: 1.6rem; }
-.footnote .buttons { display: grid; gap: 0.4rem; }
+.footnote .hint { color: var(--gold); font-weight: 700; }
+.footnote .buttons { display: grid; gap: 0.4rem; min-width: 8.2rem; }
 
 .moment {
   position: relative;
@@ -19,6 +20,7 @@
 }
 
 .moment.changed { border-color: var(--new); background: color-mix(in srgb, var(--new) 22%, var(--leaf)); }
+.moment.hinted { outline: 3px dashed var(--gold); outline-offset: 1px; background: color-mix(in srgb, #ffc531 40%, var(--leaf)); }
 .moment.showing { box-shadow: 0 0 0 3px var(--foreground); }
 
 .moment .thumbnail { display: block; width: 100%; min-height: 0; padding: 0; border-radius: 7px 7px 0 0; overflow: hidden; }

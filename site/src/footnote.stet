@@ -11,7 +11,10 @@ pub view Footnote() {
         if game.current.is_won() { <b class="success">"Repaired! "</b> }
         {narration.describe_departure(game.current)}
       </p>
-      if game.departure is not none {
+      <p class="hint" role="status">
+        if game.hint is some(hint) { {hint.words()} }
+      </p>
+      if game.hint is none and game.departure is not none {
         <p class="key">
           <span class="ghost-piglet"><Badge sprite="piglet-side"/></span>
           "Purple moments have changed. The ghost follows the old story."
@@ -19,6 +22,10 @@ pub view Footnote() {
       }
     </div>
     <div class="buttons">
+      <button disabled={game.has_made_par} on.click={game.ask_for_hint()}>
+        <Icon name={icons.lightbulb}/>
+        if game.hint is some(:nudge(_)) { "Tell me more" } else { "Hint" }
+      </button>
       <button disabled={game.current.struck.is_empty()} on.click={game.restore_all()}>
         <Icon name={icons.undo_2}/>
         "Restore all"

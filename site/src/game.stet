@@ -4,6 +4,7 @@ import storage
 import widgets/toasts
 import ./attempt { Attempt }
 import ./choice { Choice }
+import ./hints { Hint, first_hint }
 import ./playhead
 import ./progress { Progress }
 import ./wild { Seed, seed_count }
@@ -13,8 +14,10 @@ pub live progress = @saved.value
 
 pub var choice = wanted_choice()
 pub var current = @progress.resume(@choice)
+pub var hint: Hint? = none
 
 pub live steps = @current.rampage.recording.steps
+pub live has_made_par = @current.is_won() and @current.struck.size <= @current.rampage.par()
 pub live departure = @current.departure()
 pub live reunion = @current.reunion()
 
@@ -30,6 +33,7 @@ task follow_address {
   if wanted != @choice {
     @choice = wanted
     @current = @progress.resume(wanted)
+    @hint = none
   }
 
   router.replace(address_of(wanted))
@@ -57,17 +61,29 @@ pub fn toggle(step: Int) {
     }
   }
 
-  save()
+  note_change()
   playhead.play_from(step)
 }
 
 pub fn restore_all() {
   @current = Attempt(@current.rampage)
-  save()
+  note_change()
   playhead.jump_to(0)
 }
 
-fn save() {
+pub fn ask_for_hint() {
+  @hint = if @hint is some(given) { given.plainer() } else { first_hint(@current) }
+  if @hint is some(given) { Window.scroll_into_view("moment-{given.span().0}") }
+}
+
+pub fn is_hinted(step: Int) -> Bool {
+  (first, last) = (@hint else return false).span()
+  first <= step <= last
+}
+
+// A hint is only about the strikes that it was given for.
+fn note_change() {
+  @hint = none
   (name, attempt) = (@choice.name(), @current)
   @saved.change(it => it.note(name, attempt))
 }

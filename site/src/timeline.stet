@@ -30,6 +30,7 @@ view StepCard(step: Int) {
     class="moment"
     class.showing={playhead.moment == step}
     class.struck={@is_struck}
+    class.hinted={game.is_hinted(step)}
     class.changed={game.current.differs_at(step)}
   >
     <Thumbnail moment={step} label="Watch step {step}"/>
