@@ -1,6 +1,6 @@
 dialog { background: var(--paper); }
 dialog header { display: flex; align-items: center; justify-content: space-between; }
-dialog h2 { margin: 0; }
+dialog h2 { margin: 0; font-size: 1.35rem; }
 h2, h3 { font-family: var(--font-heading); }
 
 dialog.picker { width: min(60rem, 100vw - 1.5rem); max-width: none; }
@@ -38,5 +38,22 @@ dialog.picker { width: min(60rem, 100vw - 1.5rem); max-width: none; }
 .chapters .chapter:hover { border-color: var(--primary); }
 .chapters .chapter[aria-current="true"] { box-shadow: 0 0 0 3px var(--foreground); }
 
-.wild { display: flex; flex-wrap: wrap; align-items: center; gap: 0.5rem; }
+.wild { display: flex; flex-wrap: wrap; align-items: center; gap: 0.5rem; margin-top: 1rem; }
 .wild p { flex: 1 1 18rem; margin: 0; }
+
+dialog.help { width: min(46rem, 100vw - 1.5rem); max-width: none; }
+.help p { margin: 0 0 0.8rem; }
+.help h3 { margin: 1rem 0 0.2rem; }
+.help .shortcuts { columns: 2; }
+
+.cast {
+  display: grid;
+  grid-template-columns: repeat(auto-fit, minmax(16rem, 1fr));
+  gap: 0.4rem 1rem;
+  margin: 0;
+  padding: 0;
+  list-style: none;
+}
+
+.cast li { display: flex; align-items: center; gap: 0.6rem; margin: 0; }
+.cast .sprite { width: 3rem; height: 3rem; padding: 3px; border-radius: 8px; background: #b4d97f; }

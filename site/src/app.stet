@@ -4,6 +4,8 @@ import widgets/toasts
 import ./controls { Caption, StrikeButton, Transport }
 import ./footnote { Footnote }
 import ./game
+import ./help { Help }
+import ./keys
 import ./picker { Picker }
 import ./playhead
 import ./rosette { Banner }
@@ -15,9 +17,10 @@ import ./timeline { Timeline }
 const config = site.Config { base: "./" }
 
 var is_picking = false
+var is_helping = false
 
 view Page() {
-  <div class="page">
+  <div class="page" on.keydown={keys.press(event)}>
     <Sprites/>
     <Masthead/>
     <main>
@@ -47,6 +50,7 @@ view Page() {
       </section>
     </main>
     if @is_picking { <Picker on.close={@is_picking = false}/> }
+    if @is_helping { <Help on.close={@is_helping = false}/> }
     <toasts.ToastList/>
   </div>
 }
@@ -56,6 +60,13 @@ view Masthead() {
     <Badge sprite="piglet-front"/>
     <h1>"Undo the Piglet"</h1>
     <p>"Strike out a few steps, so that the eggs stay whole and the piglet ends on the scale."</p>
-    <button on.click={@is_picking = true}><Icon name={icons.book_open}/>"Rampages"</button>
+    <button class="ghost" aria-label="How to play" on.click={@is_helping = true}>
+      <Icon name={icons.circle_help}/>
+      <span class="wide-only">"How to play"</span>
+    </button>
+    <button aria-label="Rampages" on.click={@is_picking = true}>
+      <Icon name={icons.book_open}/>
+      <span class="wide-only">"Rampages"</span>
+    </button>
   </header>
 }

@@ -21,7 +21,7 @@ pub fn Chapter.rampage(self) -> Rampage {
 pub const chapters: List<Chapter> = [
   Chapter {
     title: "The Weigh-In",
-    blurb: "One wrong step started all this. Look for it before the first smash.",
+    blurb: "One step before the first crack is to blame. Press its scissors to strike it out.",
     par: 1,
     plan: [
       "T . . . . e .",

@@ -113,6 +113,8 @@ view Movables() {
 }
 
 view Fixtures() {
+  // This is a gate on its post, shrunk to fit one square.
+  <g id="hinged" transform="translate(-36 0) scale(0.62)"><use href="#gate"/><use href="#post"/></g>
   <g id="post" class="inked">
     <circle class="wood" r="24"/>
     <circle class="cut-wood" r="14"/>
