@@ -1,8 +1,10 @@
 @import "stet/look";
 @import "./art.css";
+@import "./page.css";
 @import "./timeline.css";
 @import "./prizes.css";
 @import "./dialogs.css";
+@import "./narrow.css";
 
 @palette { color: #c23d62; gray: warm }
 
@@ -17,48 +19,3 @@
   --gold: light-dark(#96600a, #ffce57);
   --cut: light-dark(#c22d2d, #ff9189);
 }
-
-html, body { background: var(--paper); }
-.page { max-width: 1560px; margin: 0 auto; padding: 0 1.5rem 1rem; outline: none; }
-.sprite { width: 2rem; height: 2rem; flex: none; }
-
-.masthead { display: flex; align-items: center; gap: 0.6rem; padding: 0.6rem 0; }
-.masthead .sprite { width: 2.8rem; height: 2.8rem; }
-.masthead h1 { margin: 0; font-size: 1.7rem; white-space: nowrap; }
-.masthead p { flex: 1; margin: 0.3rem 0.5rem 0; color: var(--muted-foreground); }
-
-/* The yard's column is narrow enough for its picture and controls to fit the window's height. */
-main {
-  display: grid;
-  grid-template-columns: minmax(0, min(46%, max(26rem, (100dvh - 16rem) * 1.19))) minmax(0, 1fr);
-  gap: 1.5rem;
-  align-items: start;
-}
-
-.story, .history, .theater { display: grid; grid-template-columns: minmax(0, 1fr); gap: 0.6rem; }
-.story { position: sticky; top: 0.5rem; }
-.story hgroup { min-height: 3.9rem; align-content: center; }
-.story h2 { margin: 0; font-size: 1.35rem; }
-.story hgroup p { margin: 0; }
-
-.stage { display: block; width: 100%; border-radius: 14px; }
-
-.transport { display: flex; align-items: center; gap: 0.25rem; }
-.transport input { flex: 1; min-width: 0; }
-.transport .play { min-width: 6.5rem; }
-
-.narrator { display: flex; align-items: center; gap: 0.6rem; min-height: 3rem; }
-.caption { display: flex; flex: 1; gap: 0.6rem; align-items: baseline; margin: 0; }
-.caption b { flex: none; min-width: 3.6rem; }
-.strike-this { flex: none; min-width: 10.5rem; }
-
-.scoreboard { display: grid; grid-template-columns: repeat(3, auto); gap: 0.5rem; margin: 0; }
-.scoreboard > div { padding: 0.3rem 0.7rem; border: 1px solid var(--edge); border-radius: var(--radius); background: var(--leaf); }
-.scoreboard dt { font-size: 0.78rem; color: var(--muted-foreground); }
-.scoreboard dd { display: flex; align-items: center; gap: 0.45rem; min-height: 2rem; margin: 0; font-weight: 600; }
-.scoreboard .met { border-color: var(--good); background: color-mix(in srgb, #5fbf6d 18%, var(--leaf)); }
-.scoreboard .met dd { color: var(--good); }
-.pips { display: flex; gap: 2px; }
-.pips span { display: grid; place-items: center; width: 1.5rem; height: 1.5rem; border-radius: 50%; background: var(--primary); color: var(--primary-foreground); }
-.pips .used { background: none; color: var(--muted-foreground); outline: 1px dashed; outline-offset: -1px; opacity: 0.6; }
-.pips svg { width: 0.85rem; height: 0.85rem; }

@@ -11,6 +11,7 @@
 .footnote .buttons { display: grid; gap: 0.4rem; min-width: 8.2rem; }
 
 .moment {
+  --bar-height: 1.6rem;
   position: relative;
   align-self: start;
   margin: 0;
@@ -35,7 +36,7 @@
   align-items: center;
   gap: 0.3rem;
   width: 100%;
-  min-height: 1.6rem;
+  min-height: var(--bar-height);
   padding: 0 0.4rem;
   border-radius: 0 0 7px 7px;
   font-size: 0.85rem;
@@ -66,7 +67,10 @@
 .flag { top: -6px; left: -3px; display: flex; align-items: center; gap: 0.2rem; background: #6a45c9; color: #fff; }
 .flag svg { width: 0.75rem; height: 0.75rem; rotate: 90deg; }
 
-.flag + .sticker { top: 1rem; }
+
+/* A sticker keeps out of the way of the piglet, and of a flag. */
+.piglet-is-high .sticker, .flag + .sticker { top: auto; bottom: calc(var(--bar-height) - 3px); }
+
 .smash { background: #ff9d14; color: #40210a; box-shadow: 0 0 0 1.5px #4a2f23; }
 .bump { background: #fffdf5; color: #6b5144; font-weight: 400; box-shadow: 0 0 0 1px #bfa98a; }
 

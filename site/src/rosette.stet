@@ -41,14 +41,14 @@ pub view Banner() {
       <b>"Repaired in {@count.with_noun("strike", "strikes")}!"</b>
       <span>
         if @count <= @par {
-          "That's par. It can't be done in fewer."
+          "That's par, the fewest possible."
         } else {
           "For gold, do it in {@par}."
         }
       </span>
     </p>
-    <button class="primary" on.click={game.go_on()}>
-      "Next rampage"<Icon name={icons.arrow_right}/>
+    <button class="primary" aria-label="Next rampage" on.click={game.go_on()}>
+      "Next"<Icon name={icons.arrow_right}/>
     </button>
   </div>
 }

@@ -31,6 +31,7 @@ view StepCard(step: Int) {
     class.showing={playhead.moment == step}
     class.struck={@is_struck}
     class.hinted={game.is_hinted(step)}
+    class.piglet-is-high={@frames[step].yard.piglet.y < 2}
     class.changed={game.current.differs_at(step)}
   >
     <Thumbnail moment={step} label="Watch step {step}"/>

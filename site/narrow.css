@@ -1,0 +1,60 @@
+@media (max-width: 1100px) {
+  .page { padding-inline: 0.75rem; }
+  main { gap: 1rem; }
+  .masthead p { font-size: 0.85rem; line-height: 1.25; }
+  .scoreboard > div { padding-inline: 0.5rem; }
+  .scoreboard dd { font-size: 0.85rem; line-height: 1.15; }
+  .sheet { grid-template-columns: repeat(5, minmax(0, 1fr)); gap: 7px 5px; }
+  .footnote { flex-wrap: wrap; gap: 0.4rem; }
+  .footnote > div:first-child { flex-basis: 100%; }
+  .footnote .buttons { display: flex; }
+  .banner { gap: 0.4rem; padding: 0.2rem 0.4rem; font-size: 0.8rem; }
+  .banner b { font-size: 0.95rem; }
+  .banner .rosette { width: 1.8rem; }
+  .banner button { padding-inline: 0.5rem; font-size: 0.85rem; }
+}
+
+/* In one column, the yard stays at the top of the screen while the timeline scrolls under it. */
+@media (max-width: 620px), (max-width: 1100px) and (orientation: portrait) {
+  main { grid-template-columns: minmax(0, 1fr); gap: 0.5rem; }
+  .story { display: contents; }
+  .story hgroup { min-height: 0; }
+
+  .theater {
+    position: sticky;
+    top: 0;
+    z-index: 1;
+    gap: 0.3rem;
+    margin-inline: -0.75rem;
+    padding: 0.3rem max(0.75rem, 50% + 0.75rem - 22dvh);
+    background: var(--paper);
+  }
+
+  .moment { scroll-margin-top: calc(37dvh + 4.5rem); }
+}
+
+@media (max-width: 620px) {
+  .masthead { flex-wrap: wrap; gap: 0 0.3rem; }
+  .masthead > .sprite { width: 2.2rem; height: 2.2rem; }
+  .masthead h1 { flex: 1; font-size: 1.3rem; }
+  .masthead p { order: 1; flex-basis: 100%; margin-inline: 0; }
+  .masthead button { padding-inline: 0.65rem; }
+  .transport .play { min-width: 5.6rem; padding-inline: 0.5rem; }
+  .narrator { min-height: 4rem; }
+  .caption { flex-direction: column; gap: 0; font-size: 0.9rem; line-height: 1.3; }
+  .strike-this { min-width: 0; padding-inline: 0.6rem; }
+  .scoreboard { grid-template-columns: repeat(3, minmax(0, 1fr)); gap: 0.3rem; }
+  .scoreboard .sprite { width: 1.6rem; height: 1.6rem; }
+  .scoreboard dt { font-size: 0.72rem; }
+  .scoreboard dd { gap: 0.3rem; min-height: 2.4rem; font-size: 0.8rem; }
+  #strikes dd { flex-wrap: wrap; align-content: center; row-gap: 0.1rem; }
+  .pips span { width: 1.1rem; height: 1.1rem; }
+  .pips svg { width: 0.7rem; height: 0.7rem; }
+  .moment { --bar-height: 2.2rem; }
+  .moment .strike, .start-label { gap: 0.1rem; padding-inline: 0.3rem; }
+}
+
+@media (max-height: 500px) {
+  main { grid-template-columns: minmax(0, 42%) minmax(0, 1fr); }
+  .story { top: -4.5rem; }
+}
