@@ -10,6 +10,7 @@ import ./picker { Picker }
 import ./playhead
 import ./rosette { Banner }
 import ./scoreboard { Badge, Scoreboard }
+import ./speaker { SoundButton }
 import ./sprites { Sprites }
 import ./stage { Stage }
 import ./timeline { Timeline }
@@ -60,6 +61,7 @@ view Masthead() {
     <Badge sprite="piglet-front"/>
     <h1>"Undo the Piglet"</h1>
     <p>"Strike out a few steps, so that the eggs stay whole and the piglet ends on the scale."</p>
+    <SoundButton/>
     <button class="ghost" aria-label="How to play" on.click={@is_helping = true}>
       <Icon name={icons.circle_help}/>
       <span class="wide-only">"How to play"</span>
