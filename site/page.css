@@ -44,3 +44,6 @@ main {
 .pips span { display: grid; place-items: center; width: 1.5rem; height: 1.5rem; border-radius: 50%; background: var(--primary); color: var(--primary-foreground); }
 .pips .used { background: none; color: var(--muted-foreground); outline: 1px dashed; outline-offset: -1px; opacity: 0.6; }
 .pips svg { width: 0.85rem; height: 0.85rem; }
+
+/* The usual corner would cover the buttons at the foot of the timeline. */
+.toasts { --toasts-inset: auto auto 1rem 1rem; }

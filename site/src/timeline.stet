@@ -4,6 +4,7 @@ import ./figures { Ghost, Ground, Miniature, Piglet, Things }
 import ./game
 import ./grid { Direction }
 import ./motion { scene_at }
+import ./narration
 import ./playhead
 import ./story { step_count }
 
@@ -65,7 +66,12 @@ view Thumbnail(moment: Int, label: Str) {
   live scene = scene_at(game.current.frames, game.steps, F64(moment))
   live old_scene = scene_at(game.current.old_frames, game.steps, F64(moment))
 
-  <button class="plain thumbnail" aria-label={label} on.click={playhead.watch(moment)}>
+  <button
+    class="plain thumbnail"
+    aria-label={label}
+    aria-description={narration.describe_moment(game.current.frames, game.steps, moment)}
+    on.click={playhead.watch(moment)}
+  >
     <Miniature>
       <Ground scene={@scene}/>
       <Things scene={@scene}/>
