@@ -91,11 +91,6 @@ pub fn Attempt.reunion(self) -> Int? {
   none
 }
 
-// The step that smashes the first eggs.
-pub fn Attempt.first_smash(self) -> Int? {
-  @frames.find_where(frame => frame.yard.smashed_count() > 0).map(moment => Int(moment))
-}
-
 // Two attempts at a rampage agree up to the first step that only one of them has struck. So a
 // strike never changes the moments before it, and the order of the strikes doesn't matter.
 pub proof fn the_past_is_kept(a: Attempt, b: Attempt, moment: Int) {

@@ -8,9 +8,9 @@ fn small_attempt() -> Attempt {
 
 test "striking the right step wins, and restoring it loses again" {
   var attempt = small_attempt()
-  expect not attempt.is_won() and attempt.first_smash() == 3
+  expect not attempt.is_won() and attempt.ending().yard.smashed_count() == 1
   attempt.strike(2)
-  expect attempt.is_won() and attempt.first_smash() is none
+  expect attempt.is_won() and attempt.ending().yard.smashed_count() == 0
   attempt.restore(2)
   expect attempt == small_attempt()
 }

@@ -31,3 +31,10 @@ pub fn square_of(tab: BrowserTab, selector: Str) -> Text {
 pub fn route(tab: BrowserTab) -> Text {
   List.filled_by(31, moment => square_of(tab, "#moment-{moment} .miniature > .piglet")).join(" ")
 }
+
+// Whether a picture has a thing such as "bale" standing on a square.
+pub fn has_thing(tab: BrowserTab, picture: Str, sprite: Str, x: Int, y: Int) -> Bool {
+  place = "[transform^='translate({x * 100 + 50}.0 {y * 100 + 50}.0)']"
+  drawing = "use[href='#{sprite}']"
+  tab.count(css("{picture} {place} > {drawing}, {picture} {drawing}{place}")) == 1
+}

@@ -1,6 +1,6 @@
 // The first chapter, traced by hand. Its steps are DLRUUR RRURDL DDRURD DLDLLU UUULDD.
 import test_tabs { css, wait }
-import ./page_helpers { moments_with, open_game, route, scores, square_of }
+import ./page_helpers { has_thing, moments_with, open_game, route, scores, square_of }
 
 with test_tabs
 
@@ -74,4 +74,42 @@ test "striking a bump changes nothing, and the bump can make up for an earlier s
   tab.click("Strike step 18")
   expect moments_with(tab, ".changed") == [18] and moments_with(tab, " .reunion") == [19]
   expect tab.is_visible("The new story departs at step 18, but rejoins the old at step 19.")
+}
+
+test "each step's arrow points the way that it was recorded" {
+  tab = open_game()
+  expect moments_with(tab, " .arrow.up") == [4, 5, 9, 16, 24, 25, 26, 27]
+  expect moments_with(tab, " .arrow.left") == [2, 12, 20, 22, 23, 28]
+  expect moments_with(tab, " .arrow.right") == [3, 6, 7, 8, 10, 15, 17]
+}
+
+test "the small pictures and the large one show the bales and nests of the new story" {
+  tab = open_game()
+  tab.type("Moment", "10")
+  for picture in ["#moment-10", ".stage"] {
+    expect has_thing(tab, picture, "bale", 5, 1) and has_thing(tab, picture, "smashed-nest", 5, 0)
+    expect has_thing(tab, picture, "nest", 6, 2) and has_thing(tab, picture, "scale", 1, 2)
+  }
+
+  expect has_thing(tab, "#moment-9", "nest", 5, 0) and tab.texts(css(".crash")) == ["Crack!"]
+  tab.click("Strike step 3")
+  tab.type("Moment", "10")
+  for picture in ["#moment-10", ".stage"] {
+    expect has_thing(tab, picture, "bale", 4, 1) and has_thing(tab, picture, "nest", 5, 0)
+  }
+
+  expect tab.count(css(".crash")) == 0 and moments_with(tab, " .smash") == []
+  expect tab.count(css(".pips > span")) == 2 and tab.count(css(".pips > .used")) == 1
+}
+
+test "each goal lights up by itself" {
+  tab = open_game()
+  tab.click("Strike step 28")
+  expect scores(tab)[1] == "2 squares off the scale" and tab.count(css(".met")) == 0
+  tab.click("Restore all")
+  for step in [3, 11] { tab.click("Strike step {step}") }
+  expect tab.count(css(".met")) == 2
+  tab.click("Restore step 11")
+  tab.click("Strike step 30")
+  expect tab.count(css("#eggs.met")) == 1 and tab.count(css("#piglet.met")) == 0
 }

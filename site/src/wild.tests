@@ -3,7 +3,7 @@ import ./attempt { Attempt }
 test "a wild rampage has the par that was asked for, and can be won" {
   (par, seed) = (each(1, 2, 3, 4), each(0, 1, 2, 4711, seed_count - 1))
   var attempt = Attempt(wild_rampage(par, seed))
-  expect attempt.first_smash() is not none and not attempt.ending().yard.is_piglet_home()
+  expect attempt.ending().yard.smashed_count() > 0 and not attempt.ending().yard.is_piglet_home()
   for step in copy attempt.rampage.repair { attempt.strike(step) }
   expect attempt.is_won() and attempt.struck.size == par
 }
