@@ -1,7 +1,7 @@
 // Choosing rampages, winning them and coming back. Striking step 3 repairs the first chapter, and
 // in the repaired story step 11 is a bump.
 import test_tabs { BrowserTab, css, wait }
-import ./page_helpers { moments_with, open_game, route, scores }
+import ./page_helpers { has_thing, moments_with, open_game, route, scores }
 
 with test_tabs
 
@@ -52,6 +52,21 @@ test "each chapter keeps its own strikes through a reload" {
   expect title(tab) == "12. The Whole Hog" and moments_with(tab, ".struck") == [4]
   tab.visit("/?rampage=1")
   expect moments_with(tab, ".struck") == [9]
+}
+
+test "restoring every step is remembered too" {
+  tab = open_game()
+  for label in ["Strike step 9", "Restore all"] { tab.click(label) }
+  tab.reload()
+  expect moments_with(tab, ".struck") == []
+}
+
+test "each chapter's tile shows its own yard and par" {
+  tab = open_game()
+  tab.click("Rampages")
+  expect has_thing(tab, "#chapter-1", "bale", 2, 1) and has_thing(tab, "#chapter-9", "goose", 1, 1)
+  expect tab.texts(css(".chapter small"))
+    == [1, 1, 1, 2, 2, 2, 3, 3, 1, 2, 3, 4].map(par => "Par {par}")
 }
 
 test "an address that names no rampage opens the first that isn't repaired" {

@@ -30,3 +30,13 @@ test "the help lists the keys, which don't reach the game while it's open" {
   tab.press("escape")
   expect tab.count(css("dialog")) == 0 and moments_with(tab, ".struck") == []
 }
+
+test "P pauses and plays, and H asks for a hint" {
+  tab = open_game()
+  tab.press("p")
+  expect tab.is_visible("Play")
+  tab.press("p")
+  expect tab.is_visible("Pause")
+  tab.press("h")
+  expect moments_with(tab, ".hinted") == [1, 2, 3, 4, 5]
+}
