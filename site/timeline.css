@@ -69,7 +69,7 @@
 
 
 /* A sticker keeps out of the way of the piglet, and of a flag. */
-.piglet-is-high .sticker, .flag + .sticker { top: auto; bottom: calc(var(--bar-height) - 3px); }
+.piglet-is-high .sticker, .flag + .sticker { top: auto; bottom: calc(var(--bar-height) + 1px); }
 
 .smash { background: #ff9d14; color: #40210a; box-shadow: 0 0 0 1.5px #4a2f23; }
 .bump { background: #fffdf5; color: #6b5144; font-weight: 400; box-shadow: 0 0 0 1px #bfa98a; }

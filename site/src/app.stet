@@ -1,6 +1,8 @@
+// The page's layout. game.stet and playhead.stet have its state.
 import icons { Icon }
 import site
 import widgets/toasts
+import widgets/tooltips
 import ./controls { Caption, StrikeButton, Transport }
 import ./footnote { Footnote }
 import ./game
@@ -53,6 +55,7 @@ view Page() {
     if @is_picking { <Picker on.close={@is_picking = false}/> }
     if @is_helping { <Help on.close={@is_helping = false}/> }
     <toasts.ToastList/>
+    <tooltips.Tooltips/>
   </div>
 }
 

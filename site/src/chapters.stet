@@ -21,7 +21,7 @@ pub fn Chapter.rampage(self) -> Rampage {
 pub const chapters: List<Chapter> = [
   Chapter {
     title: "The Weigh-In",
-    blurb: "One step before the first crack is to blame. Press its scissors to strike it out.",
+    blurb: "Somewhere before the first crack is a wrong step. Press its scissors to strike it.",
     par: 1,
     plan: [
       "T . . . . e .",

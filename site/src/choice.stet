@@ -34,8 +34,7 @@ pub fn Choice.title(self) -> Text {
 pub fn Choice.blurb(self) -> Text {
   match self {
     :chapter(index) => chapters[index].blurb
-    :wild(_, _) =>
-      "This one was made up on the spot. Send a friend the address, and they'll get it too."
+    :wild(_, _) => "Made up on the spot. Send a friend the address to challenge them."
   }
 }
 

@@ -22,6 +22,8 @@ pub view Transport() {
     <button
       class="ghost icon"
       aria-label="Previous moment"
+      data-tip="Previous moment"
+      data-tip-keys="←"
       on.click={playhead.jump_to(playhead.moment - 1)}
     >
       <Icon name={icons.step_back}/>
@@ -37,6 +39,8 @@ pub view Transport() {
     <button
       class="ghost icon"
       aria-label="Next moment"
+      data-tip="Next moment"
+      data-tip-keys="→"
       on.click={playhead.watch(playhead.moment + 1)}
     >
       <Icon name={icons.step_forward}/>
@@ -44,6 +48,7 @@ pub view Transport() {
     <button
       class="ghost icon"
       aria-label="Play fast"
+      data-tip="Play fast"
       aria-pressed={playhead.is_fast}
       on.click={playhead.toggle_speed()}
     >

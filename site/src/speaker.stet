@@ -40,7 +40,13 @@ fn toggle() {
 }
 
 pub view SoundButton() {
-  <button class="ghost icon" aria-label="Sound" aria-pressed={@is_on} on.click={toggle()}>
+  <button
+    class="ghost icon"
+    aria-label="Sound"
+    data-tip="Sound"
+    aria-pressed={@is_on}
+    on.click={toggle()}
+  >
     <Icon name={if @is_on { icons.volume_2 } else { icons.volume_x }}/>
   </button>
 }

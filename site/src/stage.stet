@@ -36,9 +36,12 @@ view Trail(poses: [Pose]) {
   }
 }
 
-// Shouts over each nest in the step that smashes it.
+// Shouts over each nest in the step that smashes it. While the story plays, the shout stays for two
+// more steps, so that it can be read.
 view Crashes(scene: Scene) {
-  for i, nest in scene.before.yard.nests key i {
+  live since = max(playhead.moment - (if playhead.is_playing { 3 } else { 1 }), 0)
+
+  for i, nest in game.current.frames[@since].yard.nests key i {
     if nest.is_whole and not scene.is_nest_whole(i) {
       <g transform={pose_on(nest.at).transform()}><text class="crash" y="-48">"Crack!"</text></g>
     }

@@ -1,4 +1,4 @@
-import test_tabs { css }
+import test_tabs { css, wait }
 import ./page_helpers { has_thing, open_game }
 
 with test_tabs
@@ -27,4 +27,14 @@ test "a goose points the way that it will go next" {
   expect has_thing(tab, ".stage", "goose", 4, 4) and tab.count(css(".stage .pointing-down")) == 1
   tab.type("Moment", "5")
   expect has_thing(tab, ".stage", "goose", 4, 4) and tab.count(css(".stage .pointing-up")) == 1
+}
+
+test "a crack lingers while the story plays, but a still picture shows only its own" {
+  tab = open_game()
+  tab.type("Moment", "11")
+  expect tab.count(css(".crash")) == 0
+  tab.click("Play")
+  expect tab.count(css(".crash")) == 1
+  wait(1s)
+  expect tab.count(css(".crash")) == 0
 }
