@@ -29,6 +29,14 @@ test "a goose points the way that it will go next" {
   expect has_thing(tab, ".stage", "goose", 4, 4) and tab.count(css(".stage .pointing-up")) == 1
 }
 
+test "both of chapter 11's geese move in its first step" {
+  tab = open_game("/?rampage=11")
+  tab.type("Moment", "0")
+  expect has_thing(tab, ".stage", "goose", 2, 0) and has_thing(tab, ".stage", "goose", 6, 3)
+  tab.type("Moment", "1")
+  expect has_thing(tab, ".stage", "goose", 2, 1) and has_thing(tab, ".stage", "goose", 5, 3)
+}
+
 test "a crack lingers while the story plays, but a still picture shows only its own" {
   tab = open_game()
   tab.type("Moment", "11")

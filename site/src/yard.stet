@@ -1,5 +1,6 @@
 // What's in the farmyard, and what one step of the piglet's does to it.
 import ./grid { Direction, Square, opposite }
+import ./laws
 
 // A gate stands on a square beside its post, and swings round that post. A goose is the only
 // thing that moves by itself.
@@ -67,6 +68,17 @@ pub fn Yard.take_turn(edit self, direction: Direction) -> Deed {
   // A blocked step smashes nothing, and only the geese move.
   claim if result is :blocked(_) {
     @nests == old @nests and only_geese_differ(@things, old @things)
+  }
+
+  // Blocked or not, the step uses its turn: every goose walks on or turns round.
+  claim laws.geese_have_moved(old self, self)
+
+  // So no goose ever sits a turn out, and none steps onto a nest, even a smashed one.
+  claim every i, thing in old @things {
+    if thing.kind is :goose(_) {
+      @things[i] != thing
+        and (@things[i].at == thing.at or every nest in @nests { nest.at != @things[i].at })
+    }
   }
 
   // Nothing appears or vanishes, and eggs never mend.

@@ -56,6 +56,28 @@ test "a goose waddles once a turn, and turns round at eggs, things, the piglet a
   expect sketch(after(["S . <"], "RU")) == ["S P . G . . ."]
 }
 
+test "a goose turns round at a smashed nest, as it does at a whole one" {
+  expect sketch(after(["S e . . <"], "RL")) == ["P x G . . . ."]
+  expect sketch(after(["S e . . <"], "RLU")) == ["P x G . . . ."]
+  expect sketch(after(["S e . . <"], "RLUU")) == ["P x . G . . ."]
+}
+
+test "every goose moves, whatever has blocked the piglet" {
+  blocker = each("T", "W", "H H")
+  yard = after(["S {blocker}", "> . . . . . <"], each("R", "U"))
+  expect sketch(yard, rows: 2)[1] == ". G . . . G ."
+}
+
+test "of two geese that want a square, the one that's listed first gets it" {
+  expect sketch(after(["S > . <"], "U")) == ["P . G G . . ."]
+  expect sketch(after(["S > . <"], "UU")) == ["P . G . G . ."]
+}
+
+test "a goose can follow one that has just moved, but not one that has yet to" {
+  expect sketch(after(["S . < <"], "U")) == ["P G G . . . ."]
+  expect sketch(after(["S > >"], "U")) == ["P G . G . . ."]
+}
+
 test "a goose can't be pushed, and stops a bucket" {
   expect sketch(after(["S >"], "R")) == ["P . G . . . ."]
   expect sketch(after(["S b . . > . e"], "R")) == ["S P . b . G e"]
