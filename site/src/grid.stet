@@ -29,3 +29,22 @@ pub fn Square.is_in_yard(self) -> Bool { 0 <= @x < columns and 0 <= @y < rows }
 pub fn Square.distance_to(self, other: Square) -> Int {
   (@x - other.x).abs() + (@y - other.y).abs()
 }
+
+// Both the code and its claims rely on these helpers, so this says what they mean.
+pub proof fn directions_are_true(square: Square, direction: Direction) {
+  require square.is_in_yard()
+
+  spec next = square.toward(direction)
+  claim match direction {
+    :up => next.x == square.x and next.y == square.y - 1
+    :right => next.x == square.x + 1 and next.y == square.y
+    :down => next.x == square.x and next.y == square.y + 1
+    :left => next.x == square.x - 1 and next.y == square.y
+  }
+
+  claim next.toward(opposite(direction)) == square
+}
+
+pub proof fn the_yard_is_seven_by_five(square: Square) {
+  claim square.is_in_yard() == (0 <= square.x <= 6 and 0 <= square.y <= 4)
+}

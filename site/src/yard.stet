@@ -65,6 +65,11 @@ pub fn Yard.take_turn(edit self, direction: Direction) -> Deed {
   claim terminates
   claim @piglet == if result is :blocked(_) { old @piglet } else { (old @piglet).toward(direction) }
 
+  // What blocks a step, where a pushed thing stops, and which eggs are smashed.
+  claim laws.is_deed(old self, direction, result)
+  claim laws.things_have_moved(old self, direction, self)
+  claim laws.eggs_have_smashed(old self, direction, self)
+
   // A blocked step smashes nothing, and only the geese move.
   claim if result is :blocked(_) {
     @nests == old @nests and only_geese_differ(@things, old @things)
@@ -90,12 +95,19 @@ pub fn Yard.take_turn(edit self, direction: Direction) -> Deed {
   }
 
   deed = @barge(direction)
-  for index in 0..@things.size { @waddle(index) }
+  @move_geese()
   deed
 }
 
 spec fn only_geese_differ(now: [Thing], before: [Thing]) -> Bool {
   every i, thing in before { thing.kind is :goose(_) or now.get(i) == thing }
+}
+
+fn Yard.move_geese(edit self) {
+  claim laws.geese_have_moved(old self, self)
+  claim @things.size == old @things.size and only_geese_differ(@things, old @things)
+
+  for index in 0..@things.size { @waddle(index) }
 }
 
 // A goose goes straight on, or spends its turn in turning round. It never treads on eggs.
@@ -110,6 +122,13 @@ fn Yard.waddle(edit self, index: Int) {
 }
 
 fn Yard.barge(edit self, direction: Direction) -> Deed {
+  claim laws.is_deed(old self, direction, result)
+  claim laws.things_have_moved(old self, direction, self)
+  claim laws.eggs_have_smashed(old self, direction, self)
+  claim every i, thing in old @things {
+    if thing.kind is :goose(_) { @things[i] == thing }
+  }
+
   ahead = @piglet.toward(direction)
   if not ahead.is_in_yard() { return :blocked(none) }
 
@@ -129,6 +148,11 @@ fn Yard.barge(edit self, direction: Direction) -> Deed {
 }
 
 fn smash(edit nests: List<Nest>, squares: [Square]) {
+  claim nests.size == old nests.size
+  claim every i, nest in old nests {
+    nests[i].at == nest.at and nests[i].is_whole == (nest.is_whole and not squares.has(nest.at))
+  }
+
   for edit nest in nests {
     if squares.has(nest.at) { nest.is_whole = false }
   }
@@ -142,8 +166,14 @@ fn Yard.is_clear(self, square: Square) -> Bool {
 // The squares that a thing crosses when it's pushed, of which the last is where it stops. There are
 // none if it won't budge.
 fn Yard.path_of(self, thing: Thing, direction: Direction) -> List<Square> {
-  require thing.is_in_yard()
+  require thing.is_in_yard() and thing.at == @piglet.toward(direction)
   claim every square in result { @is_clear(square) }
+  claim result.is_empty() == not laws.is_pushed(self, direction, thing)
+  claim if result.last() is some(landing) {
+    laws.stops_at(self, direction, thing, landing) and every square: Square {
+      result.has(square) == laws.is_swept(square, thing, landing, direction)
+    }
+  }
 
   next = thing.at.toward(direction)
   if not @is_clear(next) { return [] }
@@ -163,6 +193,9 @@ fn Yard.path_of(self, thing: Thing, direction: Direction) -> List<Square> {
 
 fn Yard.clear_run(self, from: Square, direction: Direction) -> List<Square> {
   claim every square in result { @is_clear(square) }
+  claim every i, square in result { is_along(square, from, direction, i) }
+  claim result.is_empty() == not @is_clear(from)
+  claim if result.last() is some(last) { not @is_clear(last.toward(direction)) }
 
   var run = List<Square>(), square = from
   for _ in 0..grid.columns {
@@ -172,4 +205,13 @@ fn Yard.clear_run(self, from: Square, direction: Direction) -> List<Square> {
   }
 
   run
+}
+
+spec fn is_along(square: Square, from: Square, direction: Direction, distance: Int) -> Bool {
+  match direction {
+    :up => square.x == from.x and square.y == from.y - distance
+    :right => square.y == from.y and square.x == from.x + distance
+    :down => square.x == from.x and square.y == from.y + distance
+    :left => square.y == from.y and square.x == from.x - distance
+  }
 }
