@@ -1,4 +1,5 @@
 // One player's go at a rampage: the steps that they've struck, and the story that's left.
+import ./laws
 import ./rampage { Rampage }
 import ./story { Frame, frame_at, same_strikes_same_frame, step_count }
 
@@ -89,6 +90,22 @@ pub fn Attempt.reunion(self) -> Int? {
   }
 
   none
+}
+
+// A story begins in the recording's yard. After that a struck step changes nothing, and any other
+// is one whole turn by the laws of the yard, even if it's blocked.
+pub proof fn every_moment_is_lawful(attempt: Attempt, step: Int) {
+  require 1 <= step <= step_count
+
+  spec recording = attempt.rampage.recording
+  spec before = attempt.frames[step - 1]
+  spec after = attempt.frames[step]
+  claim attempt.frames[0].yard == recording.start
+  claim (after.deed is none) == attempt.struck.has(step)
+  claim match after.deed {
+    none => after.yard == before.yard
+    some(deed) => laws.is_turn(before.yard, recording.steps[step - 1], deed, after.yard)
+  }
 }
 
 // Two attempts at a rampage agree up to the first step that only one of them has struck. So a

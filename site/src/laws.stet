@@ -4,6 +4,17 @@
 import ./grid { Direction, Square, opposite }
 import ./yard { Deed, Thing, Yard }
 
+// One turn, in which the piglet tries one step and then the geese move.
+pub spec fn is_turn(before: Yard, direction: Direction, deed: Deed, after: Yard) -> Bool {
+  is_deed(before, direction, deed)
+    and after.piglet
+      == (if deed is :blocked(_) { before.piglet } else { before.piglet.toward(direction) })
+    and after.scale == before.scale
+    and things_have_moved(before, direction, after)
+    and eggs_have_smashed(before, direction, after)
+    and geese_have_moved(before, after)
+}
+
 // The step is blocked just if it meets the fence, or a thing that won't budge.
 pub spec fn is_deed(before: Yard, direction: Direction, deed: Deed) -> Bool {
   ahead = before.piglet.toward(direction)

@@ -3,6 +3,7 @@
 // Steps are numbered from 1, and keep their numbers when others are struck. Moment 0 is the start,
 // and moment n is just after step n, so any two stories of a recording can be laid side by side.
 import ./grid { Direction }
+import ./laws
 import ./yard { Deed, Yard }
 
 pub const step_count = 30
@@ -12,13 +13,20 @@ pub data Recording { start: Yard, steps: List<Direction> } where steps.size == s
 // The yard at one moment. There's no deed at the start, or where the step was struck.
 pub data Frame { yard: Yard, deed: Deed? = none }
 
+// The replay and its specs share these two, so their claims say what a turn and a strike are.
 fn Frame.played(self, step: Direction) -> Frame {
+  claim result.deed is some(deed) and laws.is_turn(@yard, step, deed, result.yard)
+
   var yard = @yard
   deed = yard.take_turn(step)
   Frame { yard, deed }
 }
 
-fn Frame.skipped(self) -> Frame { Frame { ..self, deed: none } }
+fn Frame.skipped(self) -> Frame {
+  claim result.yard == @yard and result.deed is none
+
+  Frame { ..self, deed: none }
+}
 
 // Returns a frame for every moment.
 pub fn Recording.replay(self, struck: [Int]) -> List<Frame> {
