@@ -63,6 +63,10 @@ pub fn Attempt.is_won(self) -> Bool {
 
 // Whether the yard is not as it was at the same moment of the old story.
 pub fn Attempt.differs_at(self, moment: Int) -> Bool {
+  spec now = frame_at(@rampage.recording, @struck, moment).yard
+  spec was = frame_at(@rampage.recording, [], moment).yard
+  claim result == (now.piglet != was.piglet or now.things != was.things or now.nests != was.nests)
+
   @frames[moment].yard != @old_frames[moment].yard
 }
 
@@ -83,6 +87,18 @@ pub fn Attempt.departure(self) -> Int? {
 
 // The moment from which a story that had departed is the same as the old one again, to the end.
 pub fn Attempt.reunion(self) -> Int? {
+  spec has_departed = any moment in 0..=step_count {
+    @frames[moment].yard != @old_frames[moment].yard
+  }
+
+  spec ends_as_before = @frames[step_count].yard == @old_frames[step_count].yard
+  claim (result is not none) == (has_departed and ends_as_before)
+  claim if result is some(first) {
+    1 <= first <= step_count
+      and @frames[first - 1].yard != @old_frames[first - 1].yard
+      and every moment in first..=step_count { @frames[moment].yard == @old_frames[moment].yard }
+  }
+
   for moment in reverse 0..=step_count {
     if @differs_at(moment) {
       return if moment < step_count { moment + 1 } else { none }
@@ -106,6 +122,12 @@ pub proof fn every_moment_is_lawful(attempt: Attempt, step: Int) {
     none => after.yard == before.yard
     some(deed) => laws.is_turn(before.yard, recording.steps[step - 1], deed, after.yard)
   }
+}
+
+// The page says that a story which hasn't departed has had only bumps struck out of it.
+pub proof fn only_bumps_leave_no_mark(attempt: Attempt, step: Int) {
+  require attempt.departure() is none and attempt.struck.has(step)
+  claim attempt.old_frames[step].deed is some(:blocked(_))
 }
 
 // Two attempts at a rampage agree up to the first step that only one of them has struck. So a

@@ -45,6 +45,24 @@ test "a story rejoins the old one when the fence makes up the difference" {
   expect attempt.departure() == 2 and attempt.reunion() is none
 }
 
+// Without step 1, the piglet is on its old square from moment 2 on.
+test "a story differs while only a bale or a nest does" {
+  recording = recording_from(["S {each("H", "e")} .", "e"], "RLDU")
+  var attempt = Attempt(Rampage.checked(recording, 3) else panic("this has a repair"))
+  attempt.strike(1)
+  expect attempt.frames[2].yard.piglet == attempt.old_frames[2].yard.piglet
+  expect not attempt.differs_at(0) and every moment in 1..=30 { attempt.differs_at(moment) }
+  expect attempt.departure() == 1 and attempt.reunion() is none
+}
+
+test "striking a bump makes a story depart if a goose has lost a turn by it" {
+  recording = recording_from(["S >", "e"], "UDU")
+  var attempt = Attempt(Rampage.checked(recording, 2) else panic("this has a repair"))
+  attempt.strike(1)
+  expect attempt.frames[1].yard.piglet == attempt.old_frames[1].yard.piglet
+  expect attempt.differs_at(1) and attempt.departure() == 1
+}
+
 type SmallStep = Int where 1 <= it <= 7
 
 test "the same strikes always give the same story, however they were reached" (

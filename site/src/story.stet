@@ -48,6 +48,8 @@ pub fn Recording.is_repaired_by(self, struck: [Int]) -> Bool {
 }
 
 pub spec fn frame_at(recording: Recording, struck: [Int], moment: Int) -> Frame {
+  claim result.yard.scale == recording.start.scale
+
   if not (1 <= moment <= step_count) { return Frame { yard: recording.start } }
   before = frame_at(recording, struck, moment - 1)
   if struck.has(moment) { before.skipped() } else { before.played(recording.steps[moment - 1]) }

@@ -65,6 +65,17 @@ test "the timeline marks where the new story departs, and a ghost follows the ol
   expect square_of(tab, ".stage .ghost-piglet .piglet") == "2,2"
 }
 
+test "a moment is purple if the yard differs, even with the piglet on its old square" {
+  tab = open_game()
+  old_route = route(tab).split(' ').list().map(square => Text(square))
+  tab.click("Strike step 2")
+  expect route(tab).split(' ').list()[17..].join(" ") == old_route[17..].join(" ")
+  expect moments_with(tab, ".changed") == List.filled_by(29, i => i + 2)
+  expect moments_with(tab, " .departure") == [2] and moments_with(tab, " .reunion") == []
+  expect tab.count(css("#moment-17 .ghost-piglet")) == 0
+  expect tab.is_visible("The new story departs from the old at step 2.")
+}
+
 test "striking a bump changes nothing, and the bump can make up for an earlier strike" {
   tab = open_game()
   tab.click("Strike step 19")
