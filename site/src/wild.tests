@@ -1,15 +1,79 @@
+import test_tabs { css }
 import ./attempt { Attempt }
+import ./choice { Choice }
+import ./helpers { steps_from, yard_from }
+import ./page_helpers { open_game }
+import ./yard { Yard }
 
 test "a wild rampage has the par that was asked for, and can be won" {
   (par, seed) = (each(1, 2, 3, 4), each(0, 1, 2, 4711, seed_count - 1))
   var attempt = Attempt(wild_rampage(par, seed))
   expect attempt.ending().yard.smashed_count() > 0 and not attempt.ending().yard.is_piglet_home()
+  expect attempt.rampage.allowance == par + 1
   for step in copy attempt.rampage.repair { attempt.strike(step) }
   expect attempt.is_won() and attempt.struck.size == par
 }
 
-// If this fails, then old links and saved strikes now lead to different rampages.
+// If any test below fails, then old links and saved strikes now lead to different rampages.
 test "a seed keeps its rampage" {
   letters = wild_rampage(2, 4711).recording.steps.map(step => "{step.letter}").join("")
   expect letters == "UURDDDLLULUDLDRDRDURULRUULDLDR"
+}
+
+// A copy of the chapters' yards, as they were when addresses were first shared.
+const shared_yards: List<List<Text>> = [
+  ["T . . . . e .", ". . H . . . .", ". S . . H . e", ". . . e . . .", "W . . . . . T"],
+  [". . e . . . T", ". . . . b . .", "e . b . . . .", ". . . S . b .", "T . . . e . W"],
+  [". . . . . . e", ". + = . . = .", ". . . S . + .", "e . . . . . .", "T . H . e . W"],
+  ["e . . . . . T", ". . H . H . .", ". H . . . . e", ". . . S H . .", "W . e . . . ."],
+  ["T . . . . . e", ". b . . b . .", ". . . H . . .", "e . b . . S .", ". . . e . . W"],
+  [". . . e . . .", ". T . . . T .", ". . b S H . .", ". T . . . = e", "e . . . . + ."],
+  ["T . . e . . .", ". + = . . . .", ". . . S = + e", "e . = . . . .", ". . + . e . W"],
+  [". e . . . . W", ". . . H . b .", ". b . . . . e", ". . S . = H .", "e . . . + . T"],
+  ["T . . . . e .", ". > . . . . .", ". . . S . b .", "e . H . . . .", ". . . . e . W"],
+  [". e . . v . T", ". . b . . . .", ". . . S . H e", ". H . . . . .", "W . . e . . ."],
+  [". . v . e . T", "e . . . . b .", ". H . S . . .", ". . . . . . <", "T . . . . e ."],
+  [". . e . . . T", ". b . . = + .", ". . . S . . e", "e . H . b . .", "W . . e . . <"],
+]
+
+fn shared_yard(chapter_number: Int) -> Yard {
+  yard_from(shared_yards[chapter_number - 1].map(row => row[..]))
+}
+
+test "wild rampages are set in the same yards as ever, in the same order" {
+  expect chapters.size == shared_yards.size
+  index = each(0..shared_yards.size)
+  expect chapters[index].yard() == shared_yard(index + 1)
+}
+
+// Each has an address, the chapter whose yard it's set in, and its steps. Seed 102 finds nothing of
+// par 4 in the first yard that it tries.
+const shared_rampages: List<(Text, Int, Text)> = [
+  ("4-100", 1, "LRDRDRUURLRDDRURLUDLLUUDRDDLLL"),
+  ("4-102", 2, "DULULLDRDURULLURULRDURDULRRRDD"),
+  ("1-113", 3, "UURLLDDLLUURURDDLDDRULRDRURRUL"),
+  ("2-121", 4, "RLDLULUURRULLDLLDRRRDDRRURULLL"),
+  ("3-103", 5, "LLRUURRULLLRDLDLRDRDDLRLRRURRR"),
+  ("4-117", 6, "LULURUULLDURURRDDRLURURRLDDLLL"),
+  ("2-107", 7, "URDLDLRUUULDRDRUURDRRULDLDDDLU"),
+  ("3-106", 8, "RLDLLDRRULLRLUURDRRRURDDLLLDRL"),
+  ("1-102", 9, "DLDULDUULDRLUURDRURDDRURULULDD"),
+  ("2-104", 10, "ULLDLDRDLUURDRDDLURRUDRRULULLR"),
+  ("3-119", 11, "UULDLLRDDDRULLDUDULURUDLURDRRU"),
+  ("1-112", 12, "UURRRLDDLDRLRDLURLLLULDRURULDR"),
+]
+
+test "an address in each yard keeps its rampage" {
+  (address, chapter_number, letters) = shared_rampages[each(0..shared_rampages.size)]
+  recording = (Choice.named(address) else panic("the address can't be read")).rampage().recording
+  expect recording.start == shared_yard(chapter_number) and recording.steps == steps_from(letters)
+}
+
+// The tests above run as native code, and players get JavaScript.
+test "the page shows the same steps at those addresses" with test_tabs {
+  (address, _, letters) = shared_rampages[each(0..shared_rampages.size)]
+  tab = open_game("/?rampage={address}")
+  for i, step in steps_from(letters) {
+    expect tab.count(css("#moment-{i + 1} .arrow.{step.name}")) == 1
+  }
 }
