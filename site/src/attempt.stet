@@ -58,6 +58,9 @@ pub fn Attempt.ending(self) -> read Frame { @frames[step_count] }
 pub fn Attempt.is_won(self) -> Bool {
   claim result == @rampage.recording.is_repaired_by(@struck)
 
+  // Nobody can beat par.
+  claim if result { @struck.size >= @rampage.par() }
+
   @ending().yard.is_repaired()
 }
 

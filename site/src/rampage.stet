@@ -1,6 +1,6 @@
 // A puzzle: a recording that ends badly, and the strikes that are known to repair it.
 import ./solver
-import ./story { Recording, step_count }
+import ./story { Recording, repairs, step_count }
 
 // Only `Rampage.checked` can make one, so there's no such thing as a rampage that can't be won.
 pub type Rampage {
@@ -12,9 +12,16 @@ pub type Rampage {
   claim @repair.size <= @allowance
   claim every step in @repair { 1 <= step <= step_count }
   claim not @recording.is_repaired_by([])
+  claim every other: List<Int> {
+    if repairs(@recording, other) { other.size >= @repair.size }
+  }
 
 // Returns none if the recording needs no repair, or if none is found within the allowance.
 pub fn Rampage.checked(take recording: Recording, allowance: Int) -> Rampage? {
+  claim if result is some(made) {
+    made.recording == old recording and made.allowance == allowance
+  }
+
   repair = try solver.fewest_more(recording, [], allowance)
   is_allowed = repair.size <= allowance and repair.all(step => 1 <= step <= step_count)
   is_repair = recording.is_repaired_by(repair) and not recording.is_repaired_by([])
@@ -22,4 +29,11 @@ pub fn Rampage.checked(take recording: Recording, allowance: Int) -> Rampage? {
 }
 
 // The fewest strikes that will do.
-pub fn Rampage.par(self) -> Int { @repair.size }
+pub fn Rampage.par(self) -> Int {
+  claim any strikes: List<Int> { repairs(@recording, strikes) and strikes.size == result }
+  claim every strikes: List<Int> {
+    if repairs(@recording, strikes) { strikes.size >= result }
+  }
+
+  @repair.size
+}

@@ -1,11 +1,32 @@
-// Searches for the steps to strike. Nothing here is trusted: callers check what it finds.
-import ./story { Recording, step_count }
+// Searches for the steps to strike.
+import ./story { Frame, Recording, frame_at, repairs, step_count }
 import ./yard { Yard }
+
+part proofs/solver
 
 // Returns a shortest list of further steps to strike that repairs the recording, unless that would
 // take more than `limit` of them.
 pub fn fewest_more(recording: Recording, struck: [Int], limit: Int) -> List<Int>? {
+  // No repair within the limit is missed, and none is shorter than the one that's returned.
+  claim every other: List<Int> {
+    if other.size <= limit and repairs(recording, struck + other) {
+      result is some(more) and more.size <= other.size
+    }
+  }
+
+  prove every other: List<Int> {
+    if repairs(recording, struck + other) {
+      can_repair(recording, struck, recording.start, 1, other.size)
+    }
+  } by {
+    no_repair_is_missed(recording, struck, other, 1, other.size)
+  }
+
   for count in 0..=limit {
+    invariant every fewer in 0..count {
+      not can_repair(recording, struck, recording.start, 1, fewer)
+    }
+
     if search(recording, struck, copy recording.start, 1, count) is some(found) { return found }
   }
 
@@ -21,8 +42,15 @@ fn search(
   first_step: Int,
   spare: Int,
 ) -> List<Int>? {
+  require 1 <= first_step <= step_count + 1 and spare >= 0
+  claim (result is not none) == can_repair(recording, struck, old from, first_step, spare)
+  claim if result is some(found) { found.size <= spare }
+
   var yard = from
-  for step in first_step..=step_count {
+  for step in first_step..step_count + 1 {
+    invariant can_repair(recording, struck, yard, step, spare)
+      == can_repair(recording, struck, old from, first_step, spare)
+
     if struck.has(step) { continue }
     if spare > 0 and search(recording, struck, copy yard, step + 1, spare - 1) is some(later) {
       return [step] + later
@@ -31,7 +59,10 @@ fn search(
     _ = yard.take_turn(recording.steps[step - 1])
 
     // Eggs never mend, so no later strike could help.
-    if yard.smashed_count() > 0 { return none }
+    if yard.smashed_count() > 0 {
+      proof smashed_is_hopeless(recording, struck, yard, step + 1, spare)
+      return none
+    }
   }
 
   if yard.is_repaired() { some([]) } else { none }

@@ -14,7 +14,7 @@ pub data Recording { start: Yard, steps: List<Direction> } where steps.size == s
 pub data Frame { yard: Yard, deed: Deed? = none }
 
 // The replay and its specs share these two, so their claims say what a turn and a strike are.
-fn Frame.played(self, step: Direction) -> Frame {
+pub fn Frame.played(self, step: Direction) -> Frame {
   claim result.deed is some(deed) and laws.is_turn(@yard, step, deed, result.yard)
 
   var yard = @yard
@@ -53,6 +53,10 @@ pub spec fn frame_at(recording: Recording, struck: [Int], moment: Int) -> Frame 
   if not (1 <= moment <= step_count) { return Frame { yard: recording.start } }
   before = frame_at(recording, struck, moment - 1)
   if struck.has(moment) { before.skipped() } else { before.played(recording.steps[moment - 1]) }
+}
+
+pub spec fn repairs(recording: Recording, struck: [Int]) -> Bool {
+  frame_at(recording, struck, step_count).yard.is_repaired()
 }
 
 // The steps up to a moment that haven't been struck, in the order that they were recorded.

@@ -1,0 +1,61 @@
+// Why the search misses no repair.
+part of solver
+
+// Whether the steps from `step` on can end well with at most `spare` more of them struck. It tries
+// each step both ways, with none of the search's shortcuts.
+spec fn can_repair(recording: Recording, struck: [Int], yard: Yard, step: Int, spare: Int) -> Bool {
+  if spare < 0 { return false }
+  if not (1 <= step <= step_count) { return yard.is_repaired() }
+  if struck.has(step) { return can_repair(recording, struck, yard, step + 1, spare) }
+  played = Frame { yard }.played(recording.steps[step - 1]).yard
+  can_repair(recording, struck, yard, step + 1, spare - 1)
+    or can_repair(recording, struck, played, step + 1, spare)
+}
+
+proof fn smashed_is_hopeless(
+  recording: Recording,
+  struck: [Int],
+  yard: Yard,
+  step: Int,
+  spare: Int,
+) {
+  require any nest in yard.nests { not nest.is_whole }
+  claim not can_repair(recording, struck, yard, step, spare)
+
+  if 1 <= step <= step_count {
+    played = Frame { yard }.played(recording.steps[step - 1]).yard
+    smashed_is_hopeless(recording, struck, yard, step + 1, spare)
+    smashed_is_hopeless(recording, struck, yard, step + 1, spare - 1)
+    smashed_is_hopeless(recording, struck, played, step + 1, spare)
+  }
+}
+
+// If striking `more` as well is a repair, then `can_repair` says so at each step of that story.
+proof fn no_repair_is_missed(
+  recording: Recording,
+  struck: [Int],
+  more: [Int],
+  step: Int,
+  spare: Int,
+) {
+  require 1 <= step <= step_count + 1 and repairs(recording, struck + more)
+  require more.count(other => other >= step) <= spare
+  claim can_repair(
+    recording,
+    struck,
+    frame_at(recording, struck + more, step - 1).yard,
+    step,
+    spare,
+  )
+
+  if step <= step_count {
+    one_fewer_to_come(more, step)
+    is_new = more.has(step) and not struck.has(step)
+    no_repair_is_missed(recording, struck, more, step + 1, if is_new { spare - 1 } else { spare })
+  }
+}
+
+proof fn one_fewer_to_come(more: [Int], step: Int) {
+  claim more.count(other => other >= step + 1) + Int(more.has(step))
+    <= more.count(other => other >= step)
+}
