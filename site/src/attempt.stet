@@ -13,6 +13,7 @@ pub type Attempt {
 }
   claim @struck.size <= @rampage.allowance
   claim every step in @struck { 1 <= step <= step_count }
+  claim @struck.all_distinct(step => step)
   claim tells(@frames, @rampage, @struck)
   claim tells(@old_frames, @rampage, [])
 

@@ -1,15 +1,43 @@
 // Suggests a next move. Following the suggestions leads to a repair in par, from any position.
 import ./attempt { Attempt }
+import ./rampage { Rampage }
 import ./solver
+import ./story { repairs, same_strikes_same_frame, step_count }
 
 // A nudge names a stretch of this many steps.
 const stretch_size = 5
 
 pub type Hint = nudge(toward: Int) | strike(step: Int) | restore(step: Int)
 
+// Whether par can be made without restoring any of these steps.
+spec fn is_on_course(rampage: Rampage, struck: [Int]) -> Bool {
+  any more: List<Int> {
+    struck.size + more.size <= rampage.repair.size and repairs(rampage.recording, struck + more)
+  }
+}
+
 // Returns none if the rampage is already repaired in par.
 pub fn first_hint(attempt: Attempt) -> Hint? {
-  if way_to_par(attempt, attempt.struck) is some(more) { return :nudge(try more.first()) }
+  spec rampage = attempt.rampage
+  spec struck = attempt.struck
+
+  // The hints take strikes back until par can be made, and then never leave that course.
+  claim match result {
+    some(:restore(step)) => struck.has(step) and not is_on_course(rampage, struck)
+    some(:nudge(step)) =>
+      1 <= step <= step_count and not struck.has(step) and is_on_course(rampage, struck + [step])
+    some(:strike(_)) => false
+    none => repairs(rampage.recording, struck) and struck.size <= rampage.repair.size
+  }
+
+  if way_to_par(attempt, attempt.struck) is some(more) {
+    prove if more.size > 0 { struck + [more[0]] + more[1..] == struck + more }
+    return :nudge(try more.first())
+  }
+
+  proof if every step in struck { rampage.repair.has(step) } {
+    part_of_the_repair_is_on_course(attempt)
+  }
 
   // It's best to restore a step whose removal leaves the others on the way to par.
   lone_mistake = attempt.struck.last_where(
@@ -22,6 +50,17 @@ pub fn first_hint(attempt: Attempt) -> Hint? {
 
 fn way_to_par(attempt: Attempt, struck: [Int]) -> List<Int>? {
   solver.fewest_more(attempt.rampage.recording, struck, attempt.rampage.par() - struck.size)
+}
+
+proof fn part_of_the_repair_is_on_course(attempt: Attempt) {
+  require every step in attempt.struck { attempt.rampage.repair.has(step) }
+  claim is_on_course(attempt.rampage, attempt.struck)
+
+  (repair, struck) = (attempt.rampage.repair, attempt.struck)
+  more = repair.filter(step => not struck.has(step))
+  pigeonhole(struck, step => step, repair.filter(step => struck.has(step)))
+  same_strikes_same_frame(attempt.rampage.recording, repair, struck + more, step_count)
+  prove struck.size + more.size <= repair.size and repairs(attempt.rampage.recording, struck + more)
 }
 
 // What someone who asks again is told.

@@ -7,6 +7,11 @@ part proofs/solver
 // Returns a shortest list of further steps to strike that repairs the recording, unless that would
 // take more than `limit` of them.
 pub fn fewest_more(recording: Recording, struck: [Int], limit: Int) -> List<Int>? {
+  // What's returned is a repair, made of steps that can still be struck.
+  claim if result is some(more) {
+    repairs(recording, struck + more) and more.size <= limit and are_left(more, struck, 1)
+  }
+
   // No repair within the limit is missed, and none is shorter than the one that's returned.
   claim every other: List<Int> {
     if other.size <= limit and repairs(recording, struck + other) {
@@ -27,10 +32,17 @@ pub fn fewest_more(recording: Recording, struck: [Int], limit: Int) -> List<Int>
       not can_repair(recording, struck, recording.start, 1, fewer)
     }
 
-    if search(recording, struck, copy recording.start, 1, count) is some(found) { return found }
+    if search(recording, struck, copy recording.start, 1, count) is some(found) {
+      proof ending_is_last_frame(recording, struck + found, 1)
+      return found
+    }
   }
 
   none
+}
+
+pub spec fn are_left(steps: [Int], struck: [Int], first_step: Int) -> Bool {
+  every step in steps { first_step <= step <= step_count and not struck.has(step) }
 }
 
 // Plays on from `first_step`, and tries striking each step in turn while there are strikes to
@@ -44,15 +56,33 @@ fn search(
 ) -> List<Int>? {
   require 1 <= first_step <= step_count + 1 and spare >= 0
   claim (result is not none) == can_repair(recording, struck, old from, first_step, spare)
-  claim if result is some(found) { found.size <= spare }
+  claim if result is some(found) {
+    found.size <= spare
+      and are_left(found, struck, first_step)
+      and ending(recording, struck + found, old from, first_step).is_repaired()
+  }
 
   var yard = from
   for step in first_step..step_count + 1 {
     invariant can_repair(recording, struck, yard, step, spare)
       == can_repair(recording, struck, old from, first_step, spare)
 
+    invariant every later: List<Int> {
+      if are_left(later, struck, step) {
+        ending(recording, struck + later, yard, step)
+          == ending(recording, struck + later, old from, first_step)
+      }
+    }
+
     if struck.has(step) { continue }
     if spare > 0 and search(recording, struck, copy yard, step + 1, spare - 1) is some(later) {
+      proof same_strikes_same_ending(
+        recording,
+        struck + later,
+        struck + ([step] + later),
+        yard,
+        step + 1,
+      )
       return [step] + later
     }
 

@@ -1,4 +1,4 @@
-// Why the search misses no repair.
+// Why the search misses no repair, and why what it finds is one.
 part of solver
 
 // Whether the steps from `step` on can end well with at most `spare` more of them struck. It tries
@@ -58,4 +58,29 @@ proof fn no_repair_is_missed(
 proof fn one_fewer_to_come(more: [Int], step: Int) {
   claim more.count(other => other >= step + 1) + Int(more.has(step))
     <= more.count(other => other >= step)
+}
+
+// What becomes of a yard when the surviving steps from `step` on are played in it.
+spec fn ending(recording: Recording, struck: [Int], yard: Yard, step: Int) -> Yard {
+  if not (1 <= step <= step_count) { return yard }
+  if struck.has(step) { return ending(recording, struck, yard, step + 1) }
+  ending(recording, struck, Frame { yard }.played(recording.steps[step - 1]).yard, step + 1)
+}
+
+proof fn ending_is_last_frame(recording: Recording, struck: [Int], step: Int) {
+  require 1 <= step <= step_count + 1
+  claim ending(recording, struck, frame_at(recording, struck, step - 1).yard, step)
+    == frame_at(recording, struck, step_count).yard
+
+  if step <= step_count { ending_is_last_frame(recording, struck, step + 1) }
+}
+
+proof fn same_strikes_same_ending(recording: Recording, a: [Int], b: [Int], yard: Yard, step: Int) {
+  require every later in step..=step_count { a.has(later) == b.has(later) }
+  claim ending(recording, a, yard, step) == ending(recording, b, yard, step)
+
+  if 1 <= step <= step_count {
+    played = Frame { yard }.played(recording.steps[step - 1]).yard
+    same_strikes_same_ending(recording, a, b, if a.has(step) { yard } else { played }, step + 1)
+  }
 }
