@@ -15,6 +15,8 @@ pub fn Choice.name(self) -> Text {
 }
 
 pub fn Choice.named(name: Str) -> Choice? {
+  claim if result is some(:chapter(index)) { 0 <= index < chapters.size }
+
   (first, second) = name.cut('-')
   number = try first.to_int()
   if second is some(seed) {
@@ -22,6 +24,12 @@ pub fn Choice.named(name: Str) -> Choice? {
   }
 
   if 1 <= number <= chapters.size { Choice.chapter(number - 1) } else { none }
+}
+
+// An address leads back to the choice that it was made for, so no two rampages share a name.
+pub proof fn a_name_reads_back(choice: Choice) {
+  require if choice is :chapter(index) { 0 <= index < chapters.size }
+  claim Choice.named(choice.name()) == some(choice)
 }
 
 pub fn Choice.title(self) -> Text {
