@@ -18,6 +18,11 @@ test "a blocked piglet lunges, and a struck step leaves it still and facing as i
   expect scene(["S"], "RD", 1.5, struck: [2]).facing == :right
 }
 
+test "a kicked bucket rolls the whole way, spinning as it goes" {
+  expect scene(["S b"], "R", 0.5).thing_pose(0) == Pose { x: 400.0, y: 50.0, degrees: 180.0 }
+  expect scene([". . b S"], "L", 0.5).thing_pose(0) == Pose { x: 150.0, y: 50.0, degrees: -180.0 }
+}
+
 test "a gate swings the short way round" {
   expect scene([". = S", ". + ."], "L", 0.5).thing_pose(0).degrees == 225.0
   expect scene(["S = .", ". + ."], "R", 0.5).thing_pose(0).degrees == -45.0
