@@ -25,3 +25,12 @@ test "a hint points out a wrong strike, and doesn't follow the player to another
   tab.click(css("#chapter-3"))
   expect moments_with(tab, ".hinted") == []
 }
+
+test "a win over par still gets a hint, which goes when all is restored" {
+  tab = open_game()
+  for label in ["Strike step 11", "Strike step 3", "Hint"] { tab.click(label) }
+  expect tab.is_visible("Repaired!")
+  expect tab.is_visible("Those strikes won't make par. Restore step 11.")
+  tab.click("Restore all")
+  expect moments_with(tab, ".hinted") == [] and tab.texts(css(".hint")).join("") == ""
+}

@@ -1,5 +1,6 @@
 // Choosing rampages, winning them and coming back. Striking step 3 repairs the first chapter, and
 // in the repaired story step 11 is a bump.
+import random { Rng }
 import test_tabs { BrowserTab, css, wait }
 import ./page_helpers { has_thing, moments_with, open_game, route, scores }
 
@@ -25,6 +26,33 @@ test "a story that isn't repaired ends without a banner" {
   tab.click("Strike step 5")
   tab.type("Moment", "30")
   expect tab.count(css(".banner")) == 0
+}
+
+test "half of the goal isn't a win" {
+  (struck, eggs, piglet, met) = each(
+    ("15", "1 of 3 nests whole", "On the scale", "piglet"),
+    ("30 3", "3 of 3 nests whole", "1 square off the scale", "eggs"),
+  )
+
+  tab = open_game()
+  for step in struck.split(' ') { tab.click("Strike step {step}") }
+  tab.type("Moment", "30")
+  expect scores(tab)[..2] == [eggs, piglet]
+  expect tab.count(css(".met")) == 1 and tab.count(css("#{met}.met")) == 1
+  expect tab.count(css(".banner, .success")) == 0 and tab.is_enabled("Hint")
+  tab.click("Rampages")
+  expect tab.count(css(".chapter .rosette")) == 0
+}
+
+test "gold goes by the rampage's own par" {
+  tab = open_game("/?rampage=7")
+  expect tab.is_visible("Strikes, par 3")
+  for step in [4, 17, 24] { tab.click("Strike step {step}") }
+  tab.type("Moment", "30")
+  expect tab.is_visible("Repaired in 3 strikes!") and tab.count(css(".banner .gold")) == 1
+  expect tab.is_visible("That's par, the fewest possible.")
+  tab.click("Rampages")
+  expect tab.count(css("#chapter-7 .gold")) == 1
 }
 
 test "a win over par gets a blue rosette, and the best score is kept" {
@@ -83,6 +111,89 @@ test "a wild rampage has its own address, which opens the same one in another br
   expect title(tab).starts_with("Wild Rampage") and tab.is_visible("Strikes, par 2")
   friend = test_tabs.open_tab(tab.address(), browser: "friend")
   expect title(friend) == title(tab) and route(friend) == route(tab)
+}
+
+test "each wild button gives its own par, and another rampage each time" {
+  par = each(1, 2, 3, 4)
+  tab = open_game()
+  var addresses = Set<Text>()
+  for _ in 0..2 {
+    for label in ["Rampages", "Wild, par {par}"] { tab.click(label) }
+    expect tab.is_visible("Strikes, par {par}") and scores(tab)[2] == "{par + 1} left"
+    addresses.add(tab.address())
+  }
+
+  expect addresses.size == 2
+}
+
+test "a wild rampage that's won leads to another of the same par" {
+  tab = open_game("/?rampage=1-113")
+  tab.click("Strike step 23")
+  tab.type("Moment", "30")
+  tab.click("Next rampage")
+  expect tab.address().contains("?rampage=1-") and title(tab) != "Wild Rampage No. 113"
+}
+
+// The wild rampage has the same number as the chapter, so that mixing their names up would show.
+table Puzzle | address: Str | allowance: Int {
+  chapter    | "1"          | 2
+  wild       | "2-1"        | 3
+}
+
+type Move = toggle(Int) | restore_latest | restore_all | reload | open(Puzzle)
+
+// With only five steps to choose from, the same ones are often struck again in another order.
+fn draw_move(edit dice: Rng) -> Move {
+  match dice.below(12) {
+    0 => :restore_latest
+    1 => :restore_all
+    2 => :reload
+    3 => :open(:chapter)
+    4 => :open(:wild)
+    else => :toggle(1 + dice.below(5))
+  }
+}
+
+test "the page's strikes agree with a plain list, and the same strikes draw the same story" {
+  set_time_limit(2m)
+  var dice = random.new(each(0..4))
+  tab = open_game()
+  var puzzle = Puzzle.chapter, model = Map<Puzzle, List<Int>>()
+  var routes = Map<(Puzzle, List<Int>), Text>()
+  for _ in 0..30 {
+    move = draw_move(edit dice)
+    if move is :open(other) {
+      puzzle = other
+      tab.visit("/?rampage={puzzle.address}")
+    }
+
+    edit struck = model.get_or_insert(puzzle, [])
+    match move {
+      :toggle(step) if struck.has(step) => {
+        tab.click("Restore step {step}")
+        struck.retain(other => other != step)
+      }
+      :toggle(step) => {
+        tab.click("Strike step {step}")
+        if struck.size < puzzle.allowance { struck.push(step) }
+      }
+      :restore_latest => {
+        tab.press("z")
+        _ = struck.pop()
+      }
+      :restore_all => if not struck.is_empty() {
+        tab.click("Restore all")
+        struck.clear()
+      }
+      :reload => tab.reload()
+      :open(_) => {}
+    }
+
+    expect moments_with(tab, ".struck") == struck.sorted()
+    expect scores(tab)[2] == "{puzzle.allowance - struck.size} left"
+    drawn = route(tab)
+    expect routes.get_or_insert((puzzle, struck.sorted()), drawn) == drawn
+  }
 }
 
 test "saved strikes that break the rules are dropped" {

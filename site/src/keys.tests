@@ -22,6 +22,18 @@ test "X does nothing at the start, and Z restores the strikes from the latest ba
   expect moments_with(tab, ".struck") == []
 }
 
+test "a held arrow runs along the timeline, but a held X strikes just once" {
+  tab = open_game()
+  tab.press("home")
+  for key in ["right", "x"] {
+    tab.key_down(key)
+    for _ in 0..3 { tab.key_repeat(key) }
+    tab.key_up(key)
+  }
+
+  expect moments_with(tab, ".struck") == [4]
+}
+
 test "the help lists the keys, which don't reach the game while it's open" {
   tab = open_game()
   tab.click("How to play")

@@ -10,6 +10,7 @@ expect told(["e e b S"], "L", 1) == "The piglet kicks a bucket left. Crack! Ther
 expect told(["S =", ". +"], "R", 1) == "The piglet barges right through a gate."
 expect told(["S", "T"], "D", 1) == "The piglet tries to go down, but a tree won't budge."
 expect told(["S"], "U", 1) == "The piglet tries to go up, and bumps into the fence."
+expect told(["S >"], "R", 1) == "The piglet tries to go right, and is honked at by a goose."
 expect told(["S"], "DU", 2) == "The piglet trots up. It's on the scale."
 expect told(["S e"], "RR", 2) == "The piglet trots right."
 expect told(["S e"], "R", 1, struck: [1]) == "Struck out. This step never happened."
