@@ -6,6 +6,7 @@ test "every chapter ends in a mess, and its repair wins with exactly par strikes
   expect attempt.ending().yard.smashed_count() > 0 and not attempt.ending().yard.is_piglet_home()
   for step in copy attempt.rampage.repair { attempt.strike(step) }
   expect attempt.is_won() and attempt.struck.size == chapter.par
+  expect attempt.strikes_left() == 1
 }
 
 // Tries every way to add up to `spare` later strikes, with none of the solver's shortcuts.

@@ -104,6 +104,15 @@ test "an address that names no rampage opens the first that isn't repaired" {
   expect title(tab) == "2. Kick the Bucket" and tab.address().ends_with("?rampage=2")
 }
 
+test "with every chapter repaired, the page opens at the first" {
+  tab = open_game()
+  bests = List.filled_by(12, i => "\"{i + 1}\": 4").join(", ")
+  tab.store(:local, "piglet-progress", `{"best": {` + bests + `}}`)
+  tab.visit("/")
+  tab.click("Rampages")
+  expect title(tab) == "1. The Weigh-In" and tab.count(css(".chapter .rosette")) == 12
+}
+
 test "a wild rampage has its own address, which opens the same one in another browser" {
   tab = open_game()
   tab.click("Rampages")

@@ -9,9 +9,13 @@ test "a wild rampage has the par that was asked for, and can be won" {
   (par, seed) = (each(1, 2, 3, 4), each(0, 1, 2, 4711, seed_count - 1))
   var attempt = Attempt(wild_rampage(par, seed))
   expect attempt.ending().yard.smashed_count() > 0 and not attempt.ending().yard.is_piglet_home()
-  expect attempt.rampage.allowance == par + 1
   for step in copy attempt.rampage.repair { attempt.strike(step) }
   expect attempt.is_won() and attempt.struck.size == par
+}
+
+test "any seed has a wild rampage of any par, with one strike to spare" (par: Par, seed: Seed) {
+  rampage = wild_rampage(par, seed)
+  expect rampage.par() == par and rampage.allowance == par + 1
 }
 
 // If any test below fails, then old links and saved strikes now lead to different rampages.

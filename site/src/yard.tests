@@ -95,5 +95,6 @@ test "things can't start on top of each other, or outside the fence" {
   expect Yard.of(corner, [bale], []) is not none
   expect Yard.of(next, [bale], []) is none
   expect Yard.of(corner, [bale, bale], []) is none
+  expect Yard.of(corner, [Thing { kind: :gate(Square { x: 1, y: -1 }), at: next }], []) is none
   expect Yard.of(Square { x: 7, y: 0 }, [], []) is none
 }
