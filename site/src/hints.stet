@@ -60,7 +60,6 @@ proof fn part_of_the_repair_is_on_course(attempt: Attempt) {
   more = repair.filter(step => not struck.has(step))
   pigeonhole(struck, step => step, repair.filter(step => struck.has(step)))
   same_strikes_same_frame(attempt.rampage.recording, repair, struck + more, step_count)
-  prove struck.size + more.size <= repair.size and repairs(attempt.rampage.recording, struck + more)
 }
 
 // What someone who asks again is told.

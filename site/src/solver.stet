@@ -28,6 +28,7 @@ pub fn fewest_more(recording: Recording, struck: [Int], limit: Int) -> List<Int>
   }
 
   for count in 0..=limit {
+    // Every smaller count has failed, so the first repair that's found is a shortest one.
     invariant every fewer in 0..count {
       not can_repair(recording, struck, recording.start, 1, fewer)
     }

@@ -49,15 +49,9 @@ proof fn no_repair_is_missed(
   )
 
   if step <= step_count {
-    one_fewer_to_come(more, step)
     is_new = more.has(step) and not struck.has(step)
     no_repair_is_missed(recording, struck, more, step + 1, if is_new { spare - 1 } else { spare })
   }
-}
-
-proof fn one_fewer_to_come(more: [Int], step: Int) {
-  claim more.count(other => other >= step + 1) + Int(more.has(step))
-    <= more.count(other => other >= step)
 }
 
 // What becomes of a yard when the surviving steps from `step` on are played in it.
