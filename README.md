@@ -27,25 +27,32 @@ return, except that a turn is also proved to end without a panic.
 
 | Rule | Where in site/src |
 |-|-|
-| **Surviving steps replay in their original order.** Each moment's yard is what those steps make of the first yard, with exactly one turn for each, blocked or not. | story.stet, attempt.stet |
+| **Surviving steps replay in their original order.** Each moment's yard is what those steps make of the first yard, with exactly one turn for each. A struck step changes nothing. | story.stet, attempt.stet |
+| **A blocked step still uses its turn.** The piglet stays put, nothing is pushed or smashed, and the geese move as in any other turn. | yard.stet, attempt.stet |
 | **Restoring a step brings back exactly the earlier history.** The same strikes give the same story in whatever order they were made, and a strike never changes the moments before it. | attempt.stet |
 | **Every rampage has a repair within its allowance,** and needs one. This is checked each time that a rampage is made, by replaying the repair, and it's proved that there's no other way to make one. | rampage.stet |
+| Par is the fewest strikes that repair a rampage, so nobody can beat it. The search finds only real repairs, and misses none within its limit. | rampage.stet, solver.stet |
 | Any step that isn't struck can be struck while the allowance lasts, and none beyond it. | attempt.stet |
 | A win means that the story ends with every nest whole and the piglet on the scale. | attempt.stet, yard.stet |
-| The departure is the first moment at which the new yard differs from the old. | attempt.stet |
-| A step moves the piglet one square in its direction, unless it's blocked. Then nothing is smashed, and only the geese move. | yard.stet |
+| A moment has changed if the piglet, any thing or any nest is not as it was in the old story. The departure is the first such moment. A story rejoins just after the last, unless that's the end. If it never departs, only bumps were struck. | attempt.stet |
+| A step moves the piglet one square in its direction, unless the fence or a thing that won't budge blocks it. A bale goes one square, a bucket rolls as far as it can, and a gate that's met from the side swings a quarter turn, each only if it has room. Nothing else moves but the geese. | laws.stet, yard.stet |
+| A nest is smashed just when the piglet steps on it, or a pushed thing crosses it or stops on it. | laws.stet, yard.stet |
+| In every turn, every goose goes one square on, or turns round if it meets the fence, the piglet, a thing or a nest, even a smashed one. They go after the piglet, in a fixed order. | laws.stet, yard.stet |
 | Eggs never mend or move. The number of things never changes, no two solid things share a square, and none leaves the yard. | yard.stet |
-| Recording an attempt never loses a best score or makes it worse, and only a win sets one. | progress.stet |
+| A hint is to restore a step if the strikes can't make par, and otherwise is about a step that keeps par in reach. There's one until par is made. | hints.stet |
+| Recording an attempt keeps its strikes, and touches no other rampage's. It never loses a best score or makes it worse. Only a win sets one, to the number of its strikes. Recorded strikes are picked up again just as they were, if the rules allow them. | progress.stet |
+| The name in a rampage's address reads back as that rampage's, so no two share one. | choice.stet |
 
-These are only tested.
+The proofs stop at those functions' answers. These are only tested.
 
-- What blocks a step, where a bale, a bucket, a gate or a goose goes, and which eggs are smashed.
-- That every chapter passes the check, and that a wild rampage is found for a seed. The tests try
-  about twenty of the four million wild ones.
-- That par is the fewest. The search is compared with trying every smaller set of strikes, for each
-  chapter, and with trying every pair, for random recordings.
-- That following the hints makes par.
-- All that the page draws, says and saves, including where a story rejoins the old one.
+- That the page calls them with the right values, and all that it draws, says and saves, including
+  the purple, the flags, the rosettes and the words of a hint. One story in each chapter is read back
+  picture by picture, and random strikes, restores and reloads are compared with a plain list.
+- That a chapter's plan is read as it's drawn, with each gate beside its post.
+- That every chapter passes the check, and that a wild rampage is found for a seed. A thorough run tries
+  about two hundred of the four million wild ones.
+- That a rampage has the par that its tile or button promises, and one strike to spare.
+- That old addresses keep their wild rampages. All twelve yards are pinned, with an address in each.
 
 The tests check which noise each step makes, and that playing them doesn't fail. Nobody has listened
 to them yet.
@@ -56,14 +63,17 @@ to them yet.
   the last.
 - The old story is always the recording, and not the story before the latest strike.
 - A struck step takes no turn. That only shows in a yard with a goose, which moves once a turn.
+- Geese move in the order that a chapter's plan is read, so the earlier of two gets a square that
+  both want.
 - A wild rampage depends on the inventor and on the chapters' yards, so changing either changes
-  where old addresses lead. A test pins one of them as a warning.
+  where old addresses lead, and so does adding a chapter. wild.tests then fails, as a warning.
 
 ## The code
 
 | In site/src | Files |
 |-|-|
 | The rules | grid, yard, story, rampage, attempt |
+| What the proofs hold a turn to, and the search's lemmas | laws, proofs/solver |
 | The puzzles | plan, chapters, solver, inventor, wild, choice, hints, progress |
 | From a story to poses, words and noises | motion, narration, noises |
 | The page's state | game, playhead, keys, speaker |
