@@ -49,8 +49,8 @@ The proofs stop at those functions' answers. These are only tested.
   the purple, the flags, the rosettes and the words of a hint. One story in each chapter is read back
   picture by picture, and random strikes, restores and reloads are compared with a plain list.
 - That a chapter's plan is read as it's drawn, with each gate beside its post.
-- That every chapter passes the check, and that a wild rampage is found for a seed. A thorough run tries
-  about two hundred of the four million wild ones.
+- That every chapter passes the check, and that a wild rampage is found for a seed. A thorough
+  run tries about two hundred of the four million wild ones.
 - That a rampage has the par that its tile or button promises, and one strike to spare.
 - That old addresses keep their wild rampages. All twelve yards are pinned, with an address in each.
 
