@@ -219,3 +219,11 @@ test "two tabs that play at once both keep their progress" {
   first.click("Rampages")
   expect first.count(css(".chapter .gold")) == 2
 }
+
+test "a second tab at the same rampage doesn't erase the first's strikes" {
+  (first, second) = (open_game("/?rampage=12"), open_game("/?rampage=12"))
+  for step in [4, 9, 17] { first.click("Strike step {step}") }
+  second.click("Strike step 20")
+  first.reload()
+  expect moments_with(first, ".struck") == [4, 9, 17, 20]
+}
