@@ -163,6 +163,30 @@ fn draw_move(edit dice: Rng) -> Move {
   }
 }
 
+// Makes a move on the page, and in a plain list of the puzzle's strikes.
+fn make_move(tab: BrowserTab, move: Move, puzzle: Puzzle, edit struck: List<Int>) {
+  match move {
+    :toggle(step) if struck.has(step) => {
+      tab.click("Restore step {step}")
+      struck.retain(other => other != step)
+    }
+    :toggle(step) => {
+      tab.click("Strike step {step}")
+      if struck.size < puzzle.allowance { struck.push(step) }
+    }
+    :restore_latest => {
+      tab.press("z")
+      _ = struck.pop()
+    }
+    :restore_all => if not struck.is_empty() {
+      tab.click("Restore all")
+      struck.clear()
+    }
+    :reload => tab.reload()
+    :open(_) => tab.visit("/?rampage={puzzle.address}")
+  }
+}
+
 test "the page's strikes agree with a plain list, and the same strikes draw the same story" {
   set_time_limit(2m)
   var dice = random.new(each(0..4))
@@ -171,33 +195,9 @@ test "the page's strikes agree with a plain list, and the same strikes draw the 
   var routes = Map<(Puzzle, List<Int>), Text>()
   for _ in 0..30 {
     move = draw_move(edit dice)
-    if move is :open(other) {
-      puzzle = other
-      tab.visit("/?rampage={puzzle.address}")
-    }
-
+    if move is :open(other) { puzzle = other }
     edit struck = model.get_or_insert(puzzle, [])
-    match move {
-      :toggle(step) if struck.has(step) => {
-        tab.click("Restore step {step}")
-        struck.retain(other => other != step)
-      }
-      :toggle(step) => {
-        tab.click("Strike step {step}")
-        if struck.size < puzzle.allowance { struck.push(step) }
-      }
-      :restore_latest => {
-        tab.press("z")
-        _ = struck.pop()
-      }
-      :restore_all => if not struck.is_empty() {
-        tab.click("Restore all")
-        struck.clear()
-      }
-      :reload => tab.reload()
-      :open(_) => {}
-    }
-
+    make_move(tab, move, puzzle, edit struck)
     expect moments_with(tab, ".struck") == struck.sorted()
     expect scores(tab)[2] == "{puzzle.allowance - struck.size} left"
     drawn = route(tab)
@@ -226,4 +226,38 @@ test "a second tab at the same rampage doesn't erase the first's strikes" {
   second.click("Strike step 20")
   first.reload()
   expect moments_with(first, ".struck") == [4, 9, 17, 20]
+}
+
+test "however two tabs take turns, each shows the strikes of one plain list" {
+  set_time_limit(2m)
+  var dice = random.new(each(0..3))
+  tabs = [open_game(), open_game()]
+  var puzzles = [Puzzle.chapter, Puzzle.chapter], model = Map<Puzzle, List<Int>>()
+  for _ in 0..25 {
+    (mover, move) = (dice.below(2), draw_move(edit dice))
+    if move is :open(other) { puzzles[mover] = other }
+    make_move(tabs[mover], move, puzzles[mover], edit model.get_or_insert(puzzles[mover], []))
+    for i, tab in tabs {
+      struck = model.get(puzzles[i]) else []
+      expect tab.texts(css(".struck .strike b")) == struck.sorted().map(step => "{step}")
+    }
+  }
+}
+
+// A tab that's frozen, or that Back returns to, may not have heard what the others have saved.
+test "a move in a tab that's behind is made to the latest strikes" {
+  (label, struck) = each(
+    ("Strike step 20", "4 9 20"),
+    ("Strike step 9", "4 9"),
+    ("Restore step 4", "9"),
+    ("Restore step 7", "4 9"),
+  )
+
+  tab = open_game("/?rampage=12")
+  for step in [4, 7] { tab.click("Strike step {step}") }
+  tab.store(:local, "piglet-progress", `{"struck": {"12": [4, 9]}}`, is_heard: false)
+  tab.click(label)
+  expect tab.texts(css(".struck .strike b")).join(" ") == struck
+  tab.reload()
+  expect tab.texts(css(".struck .strike b")).join(" ") == struck
 }
