@@ -10,7 +10,7 @@ consequences. Leave every egg whole and the piglet on the scale.
   a ghost piglet follows the old story.
 - Par is the fewest strikes that will do, and wins a gold rosette. You're allowed one more.
 - There are twelve chapters, and wild rampages that are made up on the spot. Each has an address to
-  share. Your strikes and best scores are kept in the browser.
+  share. Your strikes and best scores are kept in the browser, and are the same in all of its tabs.
 - "How to play" explains the bales, buckets, gates and geese, and lists the keys.
 
 It's written in Stet, whose pages are experimental. It has only been tried in Chromium.
@@ -40,14 +40,15 @@ return, except that a turn is also proved to end without a panic.
 | In every turn, every goose goes one square on, or turns round if it meets the fence, the piglet, a thing or a nest, even a smashed one. They go after the piglet, in a fixed order. | laws.stet, yard.stet |
 | Eggs never mend or move. The number of things never changes, no two solid things share a square, and none leaves the yard. | yard.stet |
 | A hint is to restore a step if the strikes can't make par, and otherwise is about a step that keeps par in reach. There's one until par is made. | hints.stet |
-| Recording an attempt keeps its strikes, and touches no other rampage's. It never loses a best score or makes it worse. Only a win sets one, to the number of its strikes. Recorded strikes are picked up again just as they were, if the rules allow them. | progress.stet |
+| Saved strikes that the rules allow are picked up again just as they were, and one is lost only by being restored. A change touches no other rampage's. It never loses a best score or makes it worse, and only a win sets one, to the number of its strikes. | progress.stet |
 | The name in a rampage's address reads back as that rampage's, so no two share one. | choice.stet |
 
 The proofs stop at those functions' answers. These are only tested.
 
 - That the page calls them with the right values, and all that it draws, says and saves, including
   the purple, the flags, the rosettes and the words of a hint. One story in each chapter is read back
-  picture by picture, and random strikes, restores and reloads are compared with a plain list.
+  picture by picture, and random strikes, restores and reloads are compared with a plain list, in
+  one tab and in two.
 - That a chapter's plan is read as it's drawn, with each gate beside its post.
 - That every chapter passes the check, and that a wild rampage is found for a seed. A thorough
   run tries about two hundred of the four million wild ones.

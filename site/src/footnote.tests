@@ -34,3 +34,12 @@ test "a win over par still gets a hint, which goes when all is restored" {
   tab.click("Restore all")
   expect moments_with(tab, ".hinted") == [] and tab.texts(css(".hint")).join("") == ""
 }
+
+test "a hint goes when another tab changes its strikes, and not another rampage's" {
+  (tab, same, other) = (open_game("/?rampage=2"), open_game("/?rampage=2"), open_game())
+  tab.click("Hint")
+  other.click("Strike step 20")
+  expect moments_with(tab, ".hinted") == [11, 12, 13, 14, 15]
+  same.click("Strike step 20")
+  expect moments_with(tab, ".hinted") == []
+}

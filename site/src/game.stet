@@ -2,22 +2,26 @@
 import router
 import storage
 import widgets/toasts
-import ./attempt { Attempt }
 import ./choice { Choice }
 import ./hints { Hint, first_hint }
 import ./playhead
-import ./progress { Progress }
+import ./progress { Change, Progress }
 import ./wild { Seed, seed_count }
 
 live saved = storage.slot("piglet-progress", Progress {})
 pub live progress = @saved.value
 
 pub var choice = wanted_choice()
-pub var current = @progress.resume(@choice)
 pub var hint: Hint? = none
 
-pub live steps = @current.rampage.recording.steps
-pub live has_made_par = @current.is_won() and @current.struck.size <= @current.rampage.par()
+// A wild rampage is slow to invent, so this is apart from what changes with each strike.
+live rampage = @choice.rampage()
+
+// The strikes are kept only in what's saved, so that every tab has the same ones.
+pub live current = @progress.resume(@choice.name(), @rampage)
+
+pub live steps = @rampage.recording.steps
+pub live has_made_par = @current.is_won() and @current.struck.size <= @rampage.par()
 pub live departure = @current.departure()
 pub live reunion = @current.reunion()
 
@@ -29,15 +33,16 @@ fn wanted_choice() -> Choice {
 task follow_address {
   restart on router.url
 
-  wanted = wanted_choice()
-  if wanted != @choice {
-    @choice = wanted
-    @current = @progress.resume(wanted)
-    @hint = none
-  }
-
-  router.replace(address_of(wanted))
+  @choice = wanted_choice()
+  router.replace(address_of(@choice))
   playhead.play_from(1)
+}
+
+// A hint is only about the strikes that it was given for.
+task drop_hint {
+  restart on @choice, @current.struck
+
+  @hint = none
 }
 
 fn address_of(choice: Choice) -> Href { "?rampage={choice.name()}" }
@@ -52,23 +57,23 @@ pub fn is_struck(step: Int) -> Bool { @current.struck.has(step) }
 
 // Strikes a step or restores it, and replays the story from there.
 pub fn toggle(step: Int) {
-  if is_struck(step) {
-    @current.restore(step)
-  } else {
-    @current.strike(step) catch refusal {
-      if refusal == :no_strikes_left { toasts.show("No strikes left. Restore a step first.") }
-      return
-    }
-  }
-
-  note_change()
-  playhead.play_from(step)
+  change: Change = if is_struck(step) { :restore(step) } else { :strike(step) }
+  if apply(change) { playhead.play_from(step) }
 }
 
 pub fn restore_all() {
-  @current = Attempt(@current.rampage)
-  note_change()
-  playhead.jump_to(0)
+  if apply(:restore_all) { playhead.jump_to(0) }
+}
+
+// Returns false if the change is refused.
+fn apply(change: Change) -> Bool {
+  (name, played) = (@choice.name(), @rampage)
+  @saved.change(it => it.apply(change, name, played)) catch refusal {
+    if refusal == :no_strikes_left { toasts.show("No strikes left. Restore a step first.") }
+    return false
+  }
+
+  true
 }
 
 pub fn ask_for_hint() {
@@ -79,11 +84,4 @@ pub fn ask_for_hint() {
 pub fn is_hinted(step: Int) -> Bool {
   (first, last) = (@hint else return false).span()
   first <= step <= last
-}
-
-// A hint is only about the strikes that it was given for.
-fn note_change() {
-  @hint = none
-  (name, attempt) = (@choice.name(), @current)
-  @saved.change(it => it.note(name, attempt))
 }

@@ -261,3 +261,14 @@ test "a move in a tab that's behind is made to the latest strikes" {
   tab.reload()
   expect tab.texts(css(".struck .strike b")).join(" ") == struck
 }
+
+test "the game goes on when nothing can be saved" {
+  tab = open_game()
+  tab.set_storage_full(true)
+  for label in ["Strike step 11", "Strike step 3", "Strike step 5"] { tab.click(label) }
+  expect moments_with(tab, ".struck") == [3, 11] and tab.is_visible("Repaired!")
+  tab.set_storage_full(false)
+  tab.click("Restore step 11")
+  tab.reload()
+  expect moments_with(tab, ".struck") == [3]
+}

@@ -3,6 +3,7 @@ import json { Json }
 import ./attempt { Attempt }
 import ./chapters { chapters }
 import ./choice { Choice }
+import ./rampage { Rampage }
 import ./story { step_count }
 import ./wild { Seed }
 
@@ -12,17 +13,40 @@ Progress is Json
 
 pub fn Progress.best_for(self, choice: Choice) -> Int? { @best.get(choice.name()) }
 
-pub fn Progress.note(edit self, name: Str, attempt: Attempt) {
-  // A best score is never lost or made worse, and only a win can set one.
-  claim every other, score in old @best { @best.get(other) is some(now) and now <= score }
-  claim if not attempt.is_won() { identical(@best, old @best) }
+pub type Change = strike(step: Int) | restore(step: Int) | restore_all
 
-  // The strikes are kept, and a win's count is the best score unless there was a better one.
-  claim @struck.get(name) == attempt.struck
-  claim if attempt.is_won() {
-    @best.get(name) is some(now)
-      and now <= attempt.struck.size
-      and (now == attempt.struck.size or (old @best).get(name) == now)
+// Changes a rampage's strikes as they stand here, whichever tab made them.
+pub fn Progress.apply(edit self, change: Change, name: Str, rampage: Rampage) {
+  spec before = (old @struck).get(name) else []
+  claim if fails { identical(self, old self) }
+
+  // A strike is lost only by being restored.
+  claim if succeeds and could_be_struck(before, rampage.allowance) {
+    @struck.get(name) is some(after) and match change {
+      :strike(step) => after == before + [step]
+      :restore(step) => after == before.filter(other => other != step)
+      :restore_all => after.is_empty()
+    }
+  }
+
+  // Only a strike that the rules forbid is refused.
+  claim if could_be_struck(before, rampage.allowance) {
+    fails == (change is :strike(step) and not could_be_struck(before + [step], rampage.allowance))
+  }
+
+  // A best score is never lost or made worse.
+  claim every other, score in old @best { @best.get(other) is some(now) and now <= score }
+
+  // Only a win sets one, and its count is the best score unless there was a better one.
+  claim if succeeds {
+    @struck.get(name) is some(after)
+      and if rampage.recording.is_repaired_by(after) {
+        @best.get(name) is some(now)
+          and now <= after.size
+          and (now == after.size or (old @best).get(name) == now)
+      } else {
+        identical(@best, old @best)
+      }
   }
 
   // No other rampage is touched.
@@ -32,6 +56,13 @@ pub fn Progress.note(edit self, name: Str, attempt: Attempt) {
     }
   }
 
+  var attempt = @resume(name, rampage)
+  match change {
+    :strike(step) => attempt.strike(step)
+    :restore(step) => attempt.restore(step)
+    :restore_all => attempt = Attempt(rampage)
+  }
+
   @struck[name] = attempt.struck
   if attempt.is_won() {
     @best[name] = min(attempt.struck.size, @best.get(name) else attempt.struck.size)
@@ -39,14 +70,14 @@ pub fn Progress.note(edit self, name: Str, attempt: Attempt) {
 }
 
 // Picks a rampage up where it was left. Saved strikes that the rules refuse are dropped.
-pub fn Progress.resume(self, choice: Choice) -> Attempt {
-  spec saved = @struck.get(choice.name()) else []
-  claim result.rampage == choice.rampage()
+pub fn Progress.resume(self, name: Str, rampage: Rampage) -> Attempt {
+  spec saved = @struck.get(name) else []
+  claim result.rampage == rampage
   claim every step in result.struck { saved.has(step) }
   claim if could_be_struck(saved, result.rampage.allowance) { result.struck == saved }
 
-  var attempt = Attempt(choice.rampage())
-  for done, step in @struck.get(choice.name()) else [] {
+  var attempt = Attempt(rampage)
+  for done, step in @struck.get(name) else [] {
     invariant if could_be_struck(saved, attempt.rampage.allowance) {
       attempt.struck == saved[..done]
     }
