@@ -124,3 +124,11 @@ test "each goal lights up by itself" {
   tab.click("Strike step 30")
   expect tab.count(css("#eggs.met")) == 1 and tab.count(css("#piglet.met")) == 0
 }
+
+// From step 14 on, two bales each stand where the other did in the old story.
+test "a story rejoins the old one though two bales have swapped squares" {
+  tab = open_game("/?rampage=1-279")
+  for step in [1, 2] { tab.click("Strike step {step}") }
+  expect moments_with(tab, ".changed") == List.filled_by(13, i => i + 1)
+  expect tab.is_visible("The new story departs at step 1, but rejoins the old at step 14.")
+}
