@@ -2,6 +2,7 @@
 import ./laws
 import ./rampage { Rampage }
 import ./story { Frame, frame_at, same_strikes_same_frame, step_count }
+import ./yard { Thing }
 
 pub type Refusal = no_such_step | already_struck | no_strikes_left
 
@@ -65,22 +66,27 @@ pub fn Attempt.is_won(self) -> Bool {
   @ending().yard.is_repaired()
 }
 
+// A player can't tell one bale from another, so a yard looks the same if the same things stand on
+// the same squares, in whatever order they're listed.
+spec fn looks_changed(attempt: Attempt, moment: Int) -> Bool {
+  now = frame_at(attempt.rampage.recording, attempt.struck, moment).yard
+  was = frame_at(attempt.rampage.recording, [], moment).yard
+  now.piglet != was.piglet
+    or now.nests != was.nests
+    or any thing: Thing { now.things.has(thing) != was.things.has(thing) }
+}
+
 // Whether the yard is not as it was at the same moment of the old story.
 pub fn Attempt.differs_at(self, moment: Int) -> Bool {
-  spec now = frame_at(@rampage.recording, @struck, moment).yard
-  spec was = frame_at(@rampage.recording, [], moment).yard
-  claim result == (now.piglet != was.piglet or now.things != was.things or now.nests != was.nests)
+  claim result == looks_changed(self, moment)
 
   @frames[moment].yard != @old_frames[moment].yard
 }
 
 // The first moment at which the new story departs from the old.
 pub fn Attempt.departure(self) -> Int? {
-  claim every moment in 0..(result else step_count + 1) {
-    @frames[moment].yard == @old_frames[moment].yard
-  }
-
-  claim if result is some(moment) { @frames[moment].yard != @old_frames[moment].yard }
+  claim every moment in 0..(result else step_count + 1) { not looks_changed(self, moment) }
+  claim if result is some(moment) { looks_changed(self, moment) }
 
   for moment in 0..=step_count {
     if @differs_at(moment) { return moment }
@@ -91,16 +97,12 @@ pub fn Attempt.departure(self) -> Int? {
 
 // The moment from which a story that had departed is the same as the old one again, to the end.
 pub fn Attempt.reunion(self) -> Int? {
-  spec has_departed = any moment in 0..=step_count {
-    @frames[moment].yard != @old_frames[moment].yard
-  }
-
-  spec ends_as_before = @frames[step_count].yard == @old_frames[step_count].yard
-  claim (result is not none) == (has_departed and ends_as_before)
+  spec has_departed = any moment in 0..=step_count { looks_changed(self, moment) }
+  claim (result is not none) == (has_departed and not looks_changed(self, step_count))
   claim if result is some(first) {
     1 <= first <= step_count
-      and @frames[first - 1].yard != @old_frames[first - 1].yard
-      and every moment in first..=step_count { @frames[moment].yard == @old_frames[moment].yard }
+      and looks_changed(self, first - 1)
+      and every moment in first..=step_count { not looks_changed(self, moment) }
   }
 
   for moment in reverse 0..=step_count {
