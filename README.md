@@ -34,7 +34,7 @@ return, except that a turn is also proved to end without a panic.
 | Par is the fewest strikes that repair a rampage, so nobody can beat it. The search finds only real repairs, and misses none within its limit. | rampage.stet, solver.stet |
 | Any step that isn't struck can be struck while the allowance lasts, and none beyond it. | attempt.stet |
 | A win means that the story ends with every nest whole and the piglet on the scale. | attempt.stet, yard.stet |
-| A moment has changed if the piglet, any thing or any nest is not as it was in the old story. The departure is the first such moment. A story rejoins just after the last, unless that's the end. If it never departs, only bumps were struck. | attempt.stet |
+| A moment has changed if the piglet, any nest or what stands on any square is not as it was in the old story. Two bales that have swapped squares are no change. The departure is the first such moment. A story rejoins just after the last, unless that's the end. If it never departs, only bumps were struck. | attempt.stet |
 | A step moves the piglet one square in its direction, unless the fence or a thing that won't budge blocks it. A bale goes one square, a bucket rolls as far as it can, and a gate that's met from the side swings a quarter turn, each only if it has room. Nothing else moves but the geese. | laws.stet, yard.stet |
 | A nest is smashed just when the piglet steps on it, or a pushed thing crosses it or stops on it. | laws.stet, yard.stet |
 | In every turn, every goose goes one square on, or turns round if it meets the fence, the piglet, a thing or a nest, even a smashed one. They go after the piglet, in a fixed order. | laws.stet, yard.stet |

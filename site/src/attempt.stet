@@ -80,7 +80,7 @@ spec fn looks_changed(attempt: Attempt, moment: Int) -> Bool {
 pub fn Attempt.differs_at(self, moment: Int) -> Bool {
   claim result == looks_changed(self, moment)
 
-  @frames[moment].yard != @old_frames[moment].yard
+  not @frames[moment].yard.looks_like(@old_frames[moment].yard)
 }
 
 // The first moment at which the new story departs from the old.

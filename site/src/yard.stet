@@ -51,6 +51,15 @@ pub fn Yard.smashed_count(self) -> Size { @nests.count(nest => not nest.is_whole
 
 pub fn Yard.is_piglet_home(self) -> Bool { @piglet == @scale }
 
+// Two things of a kind may have swapped squares.
+pub fn Yard.looks_like(self, other: Yard) -> Bool {
+  @piglet == other.piglet
+    and @scale == other.scale
+    and @nests == other.nests
+    and @things.all(thing => other.things.has(thing))
+    and other.things.all(thing => @things.has(thing))
+}
+
 // This is the goal of the game.
 pub fn Yard.is_repaired(self) -> Bool {
   claim result == (@piglet == @scale and every nest in @nests { nest.is_whole })
