@@ -16,3 +16,13 @@ test "clicking about at random never breaks the page" {
   tab = open_game()
   tab.run_random_steps(80)
 }
+
+test "in one column, going back by Shift+Tab doesn't leave the focus behind the yard" {
+  tab = open_game()
+  tab.resize(390, 640)
+  tab.press("home")
+  tab.focus("Hint")
+  for _ in 0..40 { tab.press("shift+tab") }
+  expect tab.is_focused("Watch step 11")
+  expect not tab.bounding_box("Watch step 11").overlaps(tab.bounding_box(css(".theater")))
+}
