@@ -1,4 +1,4 @@
-import test_tabs { css }
+import test_tabs { BrowserTab, css }
 import ./page_helpers { open_game }
 
 with test_tabs
@@ -25,4 +25,27 @@ test "in one column, going back by Shift+Tab doesn't leave the focus behind the 
   for _ in 0..40 { tab.press("shift+tab") }
   expect tab.is_focused("Watch step 11")
   expect not tab.bounding_box("Watch step 11").overlaps(tab.bounding_box(css(".theater")))
+}
+
+// Whether the control that has the focus is in the window, and not under the yard's picture.
+fn is_focus_in_sight(tab: BrowserTab, window_height: Int) -> Bool {
+  (focus, theater) = (tab.bounding_box(css(":focus")), tab.bounding_box(css(".theater")))
+  is_covered = focus.overlaps(theater) and tab.count(css(".theater :focus")) == 0
+  not is_covered and focus.y > -1.0 and focus.y + focus.height < F64(window_height + 1)
+}
+
+test "every control is in sight when the keyboard reaches it, in either direction" {
+  set_time_limit(2m)
+  (width, height) = each((320, 568), (820, 900), (800, 390))
+  tab = open_game()
+  tab.resize(width, height)
+  tab.click("Strike step 2")
+  tab.press("end")
+  tab.focus("Sound")
+  for (key, last) in [("tab", "Restore all"), ("shift+tab", "Sound")] {
+    while not tab.is_focused(last) {
+      tab.press(key)
+      expect is_focus_in_sight(tab, height)
+    }
+  }
 }
