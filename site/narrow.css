@@ -30,7 +30,8 @@
     background: var(--paper);
   }
 
-  .moment { scroll-margin-top: calc(37dvh + 4.5rem); }
+  /* What a hint or the keyboard's focus scrolls to has to come out from under the yard. */
+  .moment, .narrator button, .history button { scroll-margin-top: calc(37dvh + 4.5rem); }
 }
 
 @media (max-width: 620px) {

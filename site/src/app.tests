@@ -1,4 +1,4 @@
-import test_tabs { BrowserTab, css }
+import test_tabs { BrowserTab, css, role }
 import ./page_helpers { open_game }
 
 with test_tabs
@@ -43,7 +43,7 @@ test "every control is in sight when the keyboard reaches it, in either directio
   tab.press("end")
   tab.focus("Sound")
   for (key, last) in [("tab", "Restore all"), ("shift+tab", "Sound")] {
-    while not tab.is_focused(last) {
+    while not tab.is_focused(role(:button, last)) {
       tab.press(key)
       expect is_focus_in_sight(tab, height)
     }
