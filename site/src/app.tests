@@ -49,3 +49,10 @@ test "every control is in sight when the keyboard reaches it, in either directio
     }
   }
 }
+
+test "a window that's both narrow and short has room for the timeline and the slider" {
+  tab = open_game()
+  tab.resize(320, 480)
+  expect tab.bounding_box("Strike step 1").width > 50.0
+  expect tab.bounding_box("Moment").width > 30.0
+}
