@@ -1,4 +1,4 @@
-import test_tabs { BrowserTab, css, role }
+import test_tabs { BrowserTab, css, role, wait }
 import ./page_helpers { open_game }
 
 with test_tabs
@@ -55,4 +55,29 @@ test "a window that's both narrow and short has room for the timeline and the sl
   tab.resize(320, 480)
   expect tab.bounding_box("Strike step 1").width > 50.0
   expect tab.bounding_box("Moment").width > 30.0
+}
+
+// The sizes include those on each side of every limit in narrow.css. The last chapter has the
+// fullest scoreboard, and is won so that the banner shows.
+test "at any size of window, each part of the page fits its box" {
+  set_time_limit(2m)
+  tab = open_game("/?rampage=12")
+  for step in [5, 10, 17, 20] { tab.click("Strike step {step}") }
+  tab.press("end")
+  wait(1s)
+  var misfits = List<Text>()
+  for width in [320, 480, 620, 621, 800, 801, 1100, 1101] {
+    for height in [320, 500, 501, 900] {
+      tab.resize(width, height)
+      for part in ["html", ".banner", ".transport", ".narrator", "#eggs", "#strikes", ".footnote"] {
+        if tab.overflows_horizontally(css(part)) { misfits.push("{part} at {width}x{height}") }
+      }
+
+      is_cramped =
+        tab.overflows_horizontally("Strike step 28") or tab.bounding_box("Moment").width < 30.0
+      if is_cramped { misfits.push("controls at {width}x{height}") }
+    }
+  }
+
+  expect misfits.join(", ") == ""
 }
