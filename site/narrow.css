@@ -26,9 +26,12 @@
     z-index: 1;
     gap: 0.3rem;
     margin-inline: -0.75rem;
-    padding: 0.3rem max(0.75rem, 50% + 0.75rem - 22dvh);
+    padding: 0.3rem max(0.75rem, 50% + 0.75rem - max(22dvh, 9.25rem));
     background: var(--paper);
   }
+
+  /* The picture shrinks with the window's height, even when its controls can't. */
+  .proscenium { width: min(100%, 44dvh); margin-inline: auto; }
 
   /* What a hint or the keyboard's focus scrolls to has to come out from under the yard. */
   .moment, .narrator button, .history button { scroll-margin-top: calc(37dvh + 4.5rem); }
@@ -40,6 +43,10 @@
   .masthead h1 { flex: 1; font-size: 1.3rem; }
   .masthead p { order: 1; flex-basis: 100%; margin-inline: 0; }
   .masthead button { padding-inline: 0.65rem; }
+}
+
+/* Two columns in a small window are each as narrow as a phone. */
+@media (max-width: 620px), (max-width: 800px) and (orientation: landscape) {
   .transport .play { min-width: 5.6rem; padding-inline: 0.5rem; }
   .narrator { min-height: 4rem; }
   .caption { flex-direction: column; gap: 0; font-size: 0.9rem; line-height: 1.3; }
@@ -49,13 +56,21 @@
   .scoreboard dt { font-size: 0.72rem; }
   .scoreboard dd { gap: 0.3rem; min-height: 2.4rem; font-size: 0.8rem; }
   #strikes dd { flex-wrap: wrap; align-content: center; row-gap: 0.1rem; }
+  .pips { flex-wrap: wrap; }
   .pips span { width: 1.1rem; height: 1.1rem; }
   .pips svg { width: 0.7rem; height: 0.7rem; }
   .moment { --bar-height: 2.2rem; }
   .moment .strike, .start-label { gap: 0.1rem; padding-inline: 0.3rem; }
 }
 
-@media (max-height: 500px) {
+@media (max-height: 500px) and (min-width: 621px) {
   main { grid-template-columns: minmax(0, 42%) minmax(0, 1fr); }
   .story { top: -4.5rem; }
+}
+
+/* There's no room here for the yard and the timeline at once, so they scroll together. */
+@media (max-height: 500px) and (max-width: 620px) {
+  .theater { position: static; }
+  .proscenium { width: 100%; }
+  .moment, .narrator button, .history button { scroll-margin-top: 0; }
 }
