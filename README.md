@@ -66,8 +66,8 @@ to them yet.
 - A struck step takes no turn. That only shows in a yard with a goose, which moves once a turn.
 - Geese move in the order that a chapter's plan is read, so the earlier of two gets a square that
   both want.
-- A wild rampage depends on the inventor and on the chapters' yards, so changing either changes
-  where old addresses lead, and so does adding a chapter. wild.tests then fails, as a warning.
+- A wild rampage depends on the inventor and on the first twelve chapters' yards, so changing either
+  changes where old addresses lead. wild.tests then fails, as a warning. New chapters go at the end.
 
 ## The code
 

@@ -7,6 +7,8 @@ import ./rampage { Rampage }
 pub const seed_count = 1_000_000
 pub type Seed = Int where 0 <= it < seed_count
 
+// Only the first twelve yards are used, so that a new chapter doesn't change where addresses lead.
+const yard_count = 12
 const tries_in_a_yard = 250
 
 // Nearly every seed finds its rampage in the first few yards, so running out of them is a bug.
@@ -16,7 +18,7 @@ const most_yards = 200
 pub fn wild_rampage(par: Par, seed: Seed) -> Rampage {
   var dice = random.new(seed)
   for _ in 0..most_yards {
-    start = chapters[dice.below(chapters.size)].yard()
+    start = chapters[dice.below(yard_count)].yard()
     if invent(start, par, dice.below(seed_count), tries_in_a_yard) is some(found) { return found }
   }
 

@@ -45,7 +45,7 @@ fn shared_yard(chapter_number: Int) -> Yard {
 }
 
 test "wild rampages are set in the same yards as ever, in the same order" {
-  expect chapters.size == shared_yards.size
+  expect yard_count == shared_yards.size
   index = each(0..shared_yards.size)
   expect chapters[index].yard() == shared_yard(index + 1)
 }
