@@ -30,7 +30,7 @@ return, except that a turn is also proved to end without a panic.
 | **Surviving steps replay in their original order.** Each moment's yard is what those steps make of the first yard, with exactly one turn for each. A struck step changes nothing. | story.stet, attempt.stet |
 | **A blocked step still uses its turn.** The piglet stays put, nothing is pushed or smashed, and the geese move as in any other turn. | yard.stet, attempt.stet |
 | **Restoring a step brings back exactly the earlier history.** The same strikes give the same story in whatever order they were made, and a strike never changes the moments before it. | attempt.stet |
-| **Every rampage has a repair within its allowance,** and needs one. This is checked each time that a rampage is made, by replaying the repair, and it's proved that there's no other way to make one. | rampage.stet |
+| **Every rampage has a repair within its allowance,** and needs one. This is checked each time that a rampage is made, by replaying the repair, and it's proved that none can be made without one. The check is proved to pass every recording that needs a repair and has one. | rampage.stet |
 | Par is the fewest strikes that repair a rampage, so nobody can beat it. The search finds only real repairs, and misses none within its limit. | rampage.stet, solver.stet |
 | Any step that isn't struck can be struck while the allowance lasts, and none beyond it. | attempt.stet |
 | A win means that the story ends with every nest whole and the piglet on the scale. | attempt.stet, yard.stet |
@@ -39,7 +39,7 @@ return, except that a turn is also proved to end without a panic.
 | A nest is smashed just when the piglet steps on it, or a pushed thing crosses it or stops on it. | laws.stet, yard.stet |
 | In every turn, every goose goes one square on, or turns round if it meets the fence, the piglet, a thing or a nest, even a smashed one. They go after the piglet, in a fixed order. | laws.stet, yard.stet |
 | Eggs never mend or move. The number of things never changes, no two solid things share a square, and none leaves the yard. | yard.stet |
-| A hint is to restore a step if the strikes can't make par, and otherwise is about a step that keeps par in reach. There's one until par is made. | hints.stet |
+| A hint is to restore a step if the strikes can't make par, and otherwise is about a step that keeps par in reach. There's one until par is made. If restoring one step is enough, it names such a step. The stretch that it points to holds its step, and asking again names that step. | hints.stet |
 | Saved strikes that the rules allow are picked up again just as they were, and one is lost only by being restored. A change touches no other rampage's. It never loses a best score or makes it worse, and only a win sets one, to the number of its strikes. | progress.stet |
 | The name in a rampage's address reads back as that rampage's, so no two share one. | choice.stet |
 

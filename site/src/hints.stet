@@ -9,6 +9,12 @@ const stretch_size = 5
 
 pub type Hint = nudge(toward: Int) | strike(step: Int) | restore(step: Int)
 
+spec fn Hint.step(self) -> Int {
+  match self {
+    :nudge(step) | :strike(step) | :restore(step) => step
+  }
+}
+
 // Whether par can be made without restoring any of these steps.
 spec fn is_on_course(rampage: Rampage, struck: [Int]) -> Bool {
   any more: List<Int> {
@@ -30,6 +36,15 @@ pub fn first_hint(attempt: Attempt) -> Hint? {
     none => repairs(rampage.recording, struck) and struck.size <= rampage.repair.size
   }
 
+  // If one wrong strike is all that's in the way, a right one isn't taken back.
+  claim if result is some(:restore(step)) {
+    every wrong in struck {
+      if is_on_course(rampage, struck.filter(other => other != wrong)) {
+        is_on_course(rampage, struck.filter(other => other != step))
+      }
+    }
+  }
+
   if way_to_par(attempt, attempt.struck) is some(more) {
     prove if more.size > 0 { struck + [more[0]] + more[1..] == struck + more }
     return :nudge(try more.first())
@@ -49,6 +64,13 @@ pub fn first_hint(attempt: Attempt) -> Hint? {
 }
 
 fn way_to_par(attempt: Attempt, struck: [Int]) -> List<Int>? {
+  claim (result is not none) == is_on_course(attempt.rampage, struck)
+  claim if result is some(more) {
+    struck.size + more.size <= attempt.rampage.repair.size
+      and repairs(attempt.rampage.recording, struck + more)
+      and solver.are_left(more, struck, 1)
+  }
+
   solver.fewest_more(attempt.rampage.recording, struck, attempt.rampage.par() - struck.size)
 }
 
@@ -64,11 +86,17 @@ proof fn part_of_the_repair_is_on_course(attempt: Attempt) {
 
 // What someone who asks again is told.
 pub fn Hint.plainer(self) -> Hint {
+  claim result.step() == @step() and result is not :nudge(_)
+  claim (result is :restore(_)) == (self is :restore(_))
+
   if self is :nudge(step) { :strike(step) } else { self }
 }
 
 // The first and last of the steps that a hint points to.
 pub fn Hint.span(self) -> (Int, Int) {
+  claim if 1 <= @step() <= step_count { 1 <= result.0 <= @step() <= result.1 <= step_count }
+  claim result.1 - result.0 + 1 == if self is :nudge(_) { stretch_size } else { 1 }
+
   match self {
     :nudge(step) => {
       first = step - (step - 1) % stretch_size

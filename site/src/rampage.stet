@@ -16,10 +16,19 @@ pub type Rampage {
     if repairs(@recording, other) { other.size >= @repair.size }
   }
 
-// Returns none if the recording needs no repair, or if none is found within the allowance.
+// Returns none if the recording needs no repair, or has none within the allowance.
 pub fn Rampage.checked(take recording: Recording, allowance: Int) -> Rampage? {
   claim if result is some(made) {
     made.recording == old recording and made.allowance == allowance
+  }
+
+  // No recording is turned away that needs a repair and has one within the allowance.
+  claim every strikes: List<Int> {
+    if strikes.size <= allowance
+        and repairs(old recording, strikes)
+        and not repairs(old recording, []) {
+      result is not none
+    }
   }
 
   repair = try solver.fewest_more(recording, [], allowance)

@@ -41,8 +41,25 @@ fn Thing.is_in_yard(self) -> Bool {
   @at.is_in_yard()
 }
 
+// Both `Yard.of` and the yard's claim rely on `is_orderly`, so this says what it has to rule out.
+pub proof fn nothing_overlaps_or_strays(yard: Yard) {
+  claim yard.piglet.is_in_yard()
+  claim every i, thing in yard.things {
+    thing.at.is_in_yard()
+      and thing.at != yard.piglet
+      and every j, other in yard.things { i == j or thing.at != other.at }
+  }
+}
+
 // A yard whose piglet is on the scale. It's none if anything overlaps or is outside the fence.
 pub fn Yard.of(scale: Square, take things: List<Thing>, take nests: List<Nest>) -> Yard? {
+  claim if result is some(yard) {
+    yard.scale == scale
+      and yard.piglet == scale
+      and yard.things == old things
+      and yard.nests == old nests
+  }
+
   if not is_orderly(scale, things) { return none }
   Yard { scale, piglet: scale, things, nests }
 }
