@@ -43,3 +43,11 @@ test "a hint goes when another tab changes its strikes, and not another rampage'
   same.click("Strike step 20")
   expect moments_with(tab, ".hinted") == []
 }
+
+test "a hint doesn't follow the player to another rampage that has the same strikes" {
+  tab = open_game("/?rampage=2")
+  for label in ["Hint", "Rampages"] { tab.click(label) }
+  expect moments_with(tab, ".hinted") == [11, 12, 13, 14, 15]
+  tab.click(css("#chapter-3"))
+  expect moments_with(tab, ".hinted") == []
+}
