@@ -20,6 +20,15 @@ It's written in Stet, whose pages are experimental. It has only been tried in Ch
     stet prove          # proves the claims
     stet release        # writes the site to site/dist
 
+## Open questions
+
+- Should a hint's words stay in sight on a phone? The page scrolls to the hinted steps, which can
+  leave the words and "Tell me more" off the screen. A toast could repeat them.
+- Should the bare address reopen the last rampage played? It opens the first chapter that isn't
+  repaired, so a half-done wild rampage can be found again only by its own address.
+- Should a change to the device's "reduce motion" setting apply at once? The piglet follows it only
+  after a reload.
+
 ## The rules that it keeps
 
 These are proved for every recording and every choice of strikes. The proofs are about calls that
@@ -30,17 +39,17 @@ return, except that a turn is also proved to end without a panic.
 | **Surviving steps replay in their original order.** Each moment's yard is what those steps make of the first yard, with exactly one turn for each. A struck step changes nothing. | story.stet, attempt.stet |
 | **A blocked step still uses its turn.** The piglet stays put, nothing is pushed or smashed, and the geese move as in any other turn. | yard.stet, attempt.stet |
 | **Restoring a step brings back exactly the earlier history.** The same strikes give the same story in whatever order they were made, and a strike never changes the moments before it. | attempt.stet |
-| **Every rampage has a repair within its allowance,** and needs one. This is checked each time that a rampage is made, by replaying the repair, and it's proved that none can be made without one. The check is proved to pass every recording that needs a repair and has one. | rampage.stet |
+| **Every rampage has a repair within its allowance,** and needs one. This is checked each time that a rampage is made, by replaying the repair, and it's proved that none can be made without one. The check is proved to pass every recording that needs a repair and has one within the allowance. | rampage.stet |
 | Par is the fewest strikes that repair a rampage, so nobody can beat it. The search finds only real repairs, and misses none within its limit. | rampage.stet, solver.stet |
 | Any step that isn't struck can be struck while the allowance lasts, and none beyond it. | attempt.stet |
 | A win means that the story ends with every nest whole and the piglet on the scale. | attempt.stet, yard.stet |
-| A moment has changed if the piglet, any nest or what stands on any square is not as it was in the old story. Two bales that have swapped squares are no change. The departure is the first such moment. A story rejoins just after the last, unless that's the end. If it never departs, only bumps were struck. | attempt.stet |
+| A moment has changed if the piglet, any nest or what stands on any square is not as it was in the old story, so two bales that have swapped squares are no change. The departure is the first moment that has changed. A story rejoins just after the last, unless that's the end. If it never departs, only bumps were struck. | attempt.stet |
 | A step moves the piglet one square in its direction, unless the fence or a thing that won't budge blocks it. A bale goes one square, a bucket rolls as far as it can, and a gate that's met from the side swings a quarter turn, each only if it has room. Nothing else moves but the geese. | laws.stet, yard.stet |
 | A nest is smashed just when the piglet steps on it, or a pushed thing crosses it or stops on it. | laws.stet, yard.stet |
 | In every turn, every goose goes one square on, or turns round if it meets the fence, the piglet, a thing or a nest, even a smashed one. They go after the piglet, in a fixed order. | laws.stet, yard.stet |
 | Eggs never mend or move. The number of things never changes, no two solid things share a square, and none leaves the yard. | yard.stet |
 | A hint is to restore a step if the strikes can't make par, and otherwise is about a step that keeps par in reach. There's one until par is made. If restoring one step is enough, it names such a step. The stretch that it points to holds its step, and asking again names that step. | hints.stet |
-| Saved strikes that the rules allow are picked up again just as they were, and one is lost only by being restored. A change touches no other rampage's. It never loses a best score or makes it worse, and only a win sets one, to the number of its strikes. | progress.stet |
+| Saved strikes that the rules allow are picked up again just as they were, and one is lost only by being restored. Striking or restoring touches no other rampage's strikes or score. It never loses a best score or makes it worse, and only a win sets one, to the number of its strikes. | progress.stet |
 | The name in a rampage's address reads back as that rampage's, so no two share one. | choice.stet |
 
 The proofs stop at those functions' answers. These are only tested.
@@ -49,6 +58,8 @@ The proofs stop at those functions' answers. These are only tested.
   the purple, the flags, the rosettes and the words of a hint. One story in each chapter is read back
   picture by picture, and random strikes, restores and reloads are compared with a plain list, in
   one tab and in two.
+- That each part of the page fits its box in windows from 320 pixels wide, and that a control is in
+  sight when the keyboard reaches it.
 - That a chapter's plan is read as it's drawn, with each gate beside its post.
 - That every chapter passes the check, and that a wild rampage is found for a seed. A thorough
   run tries about two hundred of the four million wild ones.
@@ -62,6 +73,7 @@ to them yet.
 
 - The brief's deletions are called strikes. Any of the thirty steps can be struck, even the first or
   the last.
+- A rampage has one set of strikes in a browser, so two tabs at it show the same story.
 - The old story is always the recording, and not the story before the latest strike.
 - A struck step takes no turn. That only shows in a yard with a goose, which moves once a turn.
 - Geese move in the order that a chapter's plan is read, so the earlier of two gets a square that
