@@ -62,7 +62,8 @@ The proofs stop at those functions' answers. These are only tested.
   sight when the keyboard reaches it.
 - That a chapter's plan is read as it's drawn, with each gate beside its post.
 - That every chapter passes the check, and that a wild rampage is found for a seed. A thorough
-  run tries about two hundred of the four million wild ones.
+  run tries about two hundred of the four million wild ones. All of them have been tried once, as
+  native code: each was found with its par, in at most 30 of the 200 yards that a seed may try.
 - That a rampage has the par that its tile or button promises, and one strike to spare.
 - That old addresses keep their wild rampages. All twelve yards are pinned, with an address in each.
 
