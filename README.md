@@ -9,9 +9,15 @@ consequences. Leave every egg whole and the piglet on the scale.
 - A flag marks where the new story departs from the old. Moments that have changed turn purple, and
   a ghost piglet follows the old story.
 - Par is the fewest strikes that will do, and wins a gold rosette. You're allowed one more.
+- A hint's words, the first step that it points to and "Tell me more" come into sight together, in
+  any window from 320 by 320 up. The words last as long as the hint, and cover nothing.
 - There are twelve chapters, and wild rampages that are made up on the spot. Each has an address to
   share. Your strikes and best scores are kept in the browser, and are the same in all of its tabs.
+- An address that names a rampage always opens it. Any other opens the rampage in hand, which is the
+  one where a step was last struck or restored, in any tab. If there's none, or its present strikes
+  repair it, the first chapter that has never been repaired opens, or else chapter 1.
 - "How to play" explains the bales, buckets, gates and geese, and lists the keys.
+- With the device's "reduce motion" on, each step is shown whole. Changing that needs no reload.
 
 It's written in Stet, whose pages are experimental. It has only been tried in Chromium.
 
@@ -19,15 +25,6 @@ It's written in Stet, whose pages are experimental. It has only been tried in Ch
     stet test           # runs the tests, some of them in Chromium
     stet prove          # proves the claims
     stet release        # writes the site to site/dist
-
-## Open questions
-
-- Should a hint's words stay in sight on a phone? The page scrolls to the hinted steps, which can
-  leave the words and "Tell me more" off the screen. A toast could repeat them.
-- Should the bare address reopen the last rampage played? It opens the first chapter that isn't
-  repaired, so a half-done wild rampage can be found again only by its own address.
-- Should a change to the device's "reduce motion" setting apply at once? The piglet follows it only
-  after a reload.
 
 ## The rules that it keeps
 
