@@ -1,6 +1,6 @@
 // Only step 11 repairs the second chapter in one strike.
-import test_tabs { css }
-import ./page_helpers { moments_with, open_game }
+import test_tabs { css, wait }
+import ./page_helpers { is_in_sight, moments_with, open_game }
 
 with test_tabs
 
@@ -50,4 +50,33 @@ test "a hint doesn't follow the player to another rampage that has the same stri
   expect moments_with(tab, ".hinted") == [11, 12, 13, 14, 15]
   tab.click(css("#chapter-3"))
   expect moments_with(tab, ".hinted") == []
+}
+
+test "a hint's words, its first step and its button come into sight together, and stay" {
+  set_time_limit(2m)
+  (width, height, by_key) = each((390, 700, false), (1366, 650, false), (800, 390, true))
+  tab = open_game()
+  tab.resize(width, height)
+  if by_key { tab.press("h") } else { tab.click("Hint") }
+  for pause in [0s, 1m] {
+    wait(pause)
+    expect tab.texts(css(".hint")) == ["Look closely at steps 1 to 5."]
+    for target in [css(".hint"), css("#moment-1"), "Tell me more"] {
+      expect is_in_sight(tab, target, width, height)
+    }
+  }
+
+  if by_key { tab.press("h") } else { tab.click("Tell me more") }
+  expect tab.texts(css(".hint")) == ["Try striking step 3."]
+  for target in [css(".hint"), css("#moment-3")] { expect is_in_sight(tab, target, width, height) }
+}
+
+test "on a phone, a hint to restore a step can be read until the step is restored" {
+  tab = open_game("/?rampage=2")
+  tab.resize(390, 700)
+  for label in ["Strike step 5", "Hint"] { tab.click(label) }
+  expect tab.texts(css(".hint")) == ["Those strikes won't make par. Restore step 5."]
+  for target in [css(".hint"), css("#moment-5")] { expect is_in_sight(tab, target, 390, 700) }
+  tab.click("Restore step 5")
+  expect tab.texts(css(".hint")).join("") == ""
 }
