@@ -1,5 +1,5 @@
 // Only step 11 repairs the second chapter in one strike.
-import test_tabs { css, wait }
+import test_tabs { BrowserTab, css, wait }
 import ./page_helpers { is_in_sight, moments_with, open_game }
 
 with test_tabs
@@ -79,4 +79,73 @@ test "on a phone, a hint to restore a step can be read until the step is restore
   for target in [css(".hint"), css("#moment-5")] { expect is_in_sight(tab, target, 390, 700) }
   tab.click("Restore step 5")
   expect tab.texts(css(".hint")).join("") == ""
+}
+
+// The sizes include those on each side of the limits between layouts in narrow.css.
+const window_sizes: List<(Int, Int)> = [
+  (320, 320), (320, 501), (620, 500), (620, 501), (621, 320), (621, 622), (1100, 1101), (1101, 320),
+  (1920, 320),
+]
+
+// What's wrong with how the hint that was just asked for is shown.
+fn hint_faults(tab: BrowserTab, first_step: Int, width: Int, height: Int) -> List<Text> {
+  parts: List<Text> = [".hint", "#moment-{first_step}"]
+  var faults = parts.filter(part => not is_in_sight(tab, css(part), width, height))
+  words = tab.bounding_box(css(".hint"))
+  if tab.bounding_boxes(css("button, input")).any(control => control.overlaps(words)) {
+    faults.push("a covered control")
+  }
+
+  faults.map(fault => "{fault} at {width}x{height}")
+}
+
+test "in any window, a hint anywhere in the timeline is in sight, and covers no control" {
+  set_time_limit(2m)
+  wrong_step = each(1, 17, 30)
+  tab = open_game("/?rampage=2")
+  tab.click("Strike step {wrong_step}")
+  tab.press("end")
+  var faults = List<Text>()
+  for (width, height) in window_sizes {
+    tab.resize(width, height)
+
+    // The page is at its top for one of these, and at its foot for the other.
+    for control in ["Rampages", "Restore all"] {
+      tab.press_in(control, "h")
+      faults.append(hint_faults(tab, wrong_step, width, height))
+    }
+  }
+
+  expect faults.join(", ") == ""
+}
+
+test "in any window, the button that asks for a hint keeps the focus, and stays in sight" {
+  set_time_limit(2m)
+  tab = open_game("/?rampage=2")
+  var faults = List<Text>()
+  for (width, height) in window_sizes {
+    tab.reload()
+    tab.resize(width, height)
+    tab.focus("Hint")
+    for label in ["Tell me more", "Hint"] {
+      tab.press("enter")
+      expect tab.is_focused(label)
+      faults.append(hint_faults(tab, 11, width, height))
+      if not is_in_sight(tab, label, width, height) { faults.push("{label} at {width}x{height}") }
+    }
+  }
+
+  expect faults.join(", ") == ""
+}
+
+test "refusals don't cover the hint that's asked for next, and a later one still shows" {
+  (width, height) = each((320, 320), (320, 501))
+  tab = open_game("/?rampage=2")
+  tab.resize(width, height)
+  for step in [11, 30, 1, 2, 3] { tab.click("Strike step {step}") }
+  expect tab.texts(css(".toast")).size == 3
+  tab.press("h")
+  expect hint_faults(tab, 30, width, height) == []
+  tab.click("Strike step 29")
+  expect tab.is_visible("No strikes left. Restore a step first.")
 }
