@@ -5,9 +5,10 @@
   .scoreboard > div { padding-inline: 0.5rem; }
   .scoreboard dd { font-size: 0.85rem; line-height: 1.15; }
   .sheet { grid-template-columns: repeat(5, minmax(0, 1fr)); gap: 7px 5px; }
-  .footnote { flex-wrap: wrap; gap: 0.4rem; }
-  .footnote > div:first-child { flex-basis: 100%; }
-  .footnote .buttons { display: flex; }
+  .footnote { grid-template-columns: auto 1fr; justify-items: start; gap: 0.4rem; }
+  .remarks { grid-column: 1 / -1; grid-row: auto; }
+  .advice { margin-inline-start: 0.5rem; }
+  .hinting .advice { margin: 0; }
   .banner { gap: 0.4rem; padding: 0.2rem 0.4rem; font-size: 0.8rem; }
   .banner b { font-size: 0.95rem; }
   .banner .rosette { width: 1.8rem; }
@@ -34,7 +35,8 @@
   .proscenium { width: min(100%, 44dvh); margin-inline: auto; }
 
   /* What a hint or the keyboard's focus scrolls to has to come out from under the yard. */
-  .moment, .narrator button, .history button { scroll-margin-top: calc(37dvh + 4.5rem); }
+  .narrator button, .history button { scroll-margin-top: calc(37dvh + 4.5rem); }
+  .moment { scroll-margin-top: calc(37dvh + 6.5rem); }
 }
 
 @media (max-width: 620px) {
@@ -72,5 +74,6 @@
 @media (max-height: 500px) and (max-width: 620px) {
   .theater { position: static; }
   .proscenium { width: 100%; }
-  .moment, .narrator button, .history button { scroll-margin-top: 0; }
+  .narrator button, .history button { scroll-margin-top: 0; }
+  .moment { scroll-margin-top: 2.5rem; }
 }

@@ -47,3 +47,4 @@ main {
 
 /* The usual corner would cover the buttons at the foot of the timeline. */
 .toasts { --toasts-inset: auto auto 1rem 1rem; }
+.toasts.hushed .toast { display: none; }

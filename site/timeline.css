@@ -1,14 +1,46 @@
 /* There are 31 moments, so the last is alone in its row, and the footnote takes the rest of that. */
-.sheet { display: grid; grid-template-columns: repeat(6, minmax(0, 1fr)); gap: 7px; }
+.sheet { display: grid; grid-template-columns: repeat(6, minmax(0, 1fr)); grid-auto-flow: dense; gap: 7px; }
 .timeline { display: contents; list-style: none; }
 
-.footnote { grid-column: 2 / -1; display: flex; align-items: center; gap: 0.75rem; padding-inline-start: 0.5rem; }
-.footnote > div:first-child { flex: 1; }
+.footnote {
+  grid-column: 2 / -1;
+  display: grid;
+  grid-template-columns: 1fr minmax(8.2rem, auto);
+  align-content: center;
+  align-items: center;
+  gap: 0.4rem 0.75rem;
+}
+
+.remarks { grid-row: span 2; padding-inline-start: 0.5rem; }
 .footnote p { margin: 0; }
 .footnote .key { display: flex; align-items: center; gap: 0.3rem; font-size: 0.82rem; color: var(--muted-foreground); }
 .footnote .key .sprite { width: 1.6rem; height: 1.6rem; }
 .footnote .hint { color: var(--gold); font-weight: 700; }
-.footnote .buttons { display: grid; gap: 0.4rem; min-width: 8.2rem; }
+.advice { display: flex; align-items: center; }
+.advice button { flex: 1 0 auto; }
+
+/* A hint takes a row of its own, so it covers nothing. It's ordered just after its first step, and
+   the dense grid fills that step's row with the later ones. Its button keeps the focus, since
+   nothing moves in the document. */
+.footnote.hinting { display: contents; }
+.hinted ~ .moment, .hinting > * { order: 1; }
+.hinting .remarks { grid-column: 2 / -1; grid-row: auto; align-self: center; }
+.hinting .restore-all { grid-column: 2 / -1; justify-self: start; margin-inline-start: 0.5rem; }
+.hinting .advice button { flex: none; }
+
+.hinting .advice {
+  order: 0;
+  grid-column: 1 / -1;
+  justify-content: space-between;
+  gap: 0.6rem;
+  padding: 0.35rem 0.35rem 0.35rem 0.7rem;
+  border: 2px solid var(--gold);
+  border-radius: var(--radius);
+  background: color-mix(in srgb, #ffc531 14%, var(--leaf));
+}
+
+/* The room to spare keeps a hint in sight when the caption above it gains or loses a line. */
+.moment, .advice { scroll-margin-block: 2.5rem; }
 
 .moment {
   --bar-height: 1.6rem;

@@ -54,7 +54,7 @@ view Page() {
     </main>
     if @is_picking { <Picker on.close={@is_picking = false}/> }
     if @is_helping { <Help on.close={@is_helping = false}/> }
-    <toasts.ToastList/>
+    <toasts.ToastList class.hushed={game.are_toasts_hushed}/>
     <tooltips.Tooltips/>
   </div>
 }

@@ -1,18 +1,15 @@
-// The words and buttons at the foot of the timeline.
+// The words and buttons at the foot of the timeline. timeline.css moves a hint up beside its step.
 import icons { Icon }
 import ./game
 import ./narration
 import ./scoreboard { Badge }
 
 pub view Footnote() {
-  <div class="footnote">
-    <div>
+  <div class="footnote" class.hinting={game.hint is not none}>
+    <div class="remarks">
       <p role="status">
         if game.current.is_won() { <b class="success">"Repaired! "</b> }
         {narration.describe_departure(game.current)}
-      </p>
-      <p class="hint" role="status">
-        if game.hint is some(hint) { {hint.words()} }
       </p>
       if game.hint is none and game.departure is not none {
         <p class="key">
@@ -21,15 +18,22 @@ pub view Footnote() {
         </p>
       }
     </div>
-    <div class="buttons">
+    <div id="advice" class="advice">
+      <p class="hint" role="status">
+        if game.hint is some(hint) { {hint.words()} }
+      </p>
       <button disabled={game.has_made_par} on.click={game.ask_for_hint()}>
         <Icon name={icons.lightbulb}/>
         if game.hint is some(:nudge(_)) { "Tell me more" } else { "Hint" }
       </button>
-      <button disabled={game.current.struck.is_empty()} on.click={game.restore_all()}>
-        <Icon name={icons.undo_2}/>
-        "Restore all"
-      </button>
     </div>
+    <button
+      class="restore-all"
+      disabled={game.current.struck.is_empty()}
+      on.click={game.restore_all()}
+    >
+      <Icon name={icons.undo_2}/>
+      "Restore all"
+    </button>
   </div>
 }

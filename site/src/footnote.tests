@@ -149,3 +149,16 @@ test "refusals don't cover the hint that's asked for next, and a later one still
   tab.click("Strike step 29")
   expect tab.is_visible("No strikes left. Restore a step first.")
 }
+
+// In a narrow window the caption is above the timeline, and its height changes with its words.
+test "a hint stays in sight while the story plays" {
+  set_time_limit(2m)
+  (height, control) = (each(320, 640), each("Rampages", "Hint"))
+  tab = open_game("/?rampage=7")
+  tab.resize(320, height)
+  tab.press_in(control, "h")
+  while tab.is_visible("Pause") {
+    expect hint_faults(tab, 1, 320, height) == []
+    wait(400ms)
+  }
+}

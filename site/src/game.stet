@@ -14,6 +14,9 @@ pub live progress = @saved.value
 pub var choice = wanted_choice()
 pub var hint: Hint? = none
 
+// Toasts could cover a hint, so asking for one hides them until there's another to show.
+pub var are_toasts_hushed = false
+
 // A wild rampage is slow to invent, so this is apart from what changes with each strike.
 live rampage = @choice.rampage()
 
@@ -69,7 +72,11 @@ pub fn restore_all() {
 fn apply(change: Change) -> Bool {
   (name, played) = (@choice.name(), @rampage)
   @saved.change(it => it.apply(change, name, played)) catch refusal {
-    if refusal == :no_strikes_left { toasts.show("No strikes left. Restore a step first.") }
+    if refusal == :no_strikes_left {
+      @are_toasts_hushed = false
+      toasts.show("No strikes left. Restore a step first.")
+    }
+
     return false
   }
 
@@ -78,7 +85,12 @@ fn apply(change: Change) -> Bool {
 
 pub fn ask_for_hint() {
   @hint = if @hint is some(given) { given.plainer() } else { first_hint(@current) }
-  if @hint is some(given) { Window.scroll_into_view("moment-{given.span().0}") }
+  given = @hint else return
+  @are_toasts_hushed = true
+
+  // The words are just under the first step, so each scroll leaves the other in sight.
+  Window.scroll_into_view("advice")
+  Window.scroll_into_view("moment-{given.span().0}")
 }
 
 pub fn is_hinted(step: Int) -> Bool {
