@@ -1,11 +1,18 @@
 // Shared by the page tests.
+import json
 import test_tabs { BrowserTab, css, open_tab }
+import ./progress { Progress }
 
 // Opens the page with few frames a second, so that a whole story plays out cheaply.
 pub fn open_game(address: Str = "/") -> BrowserTab {
   tab = open_tab(address)
   tab.set_frame_rate(5)
   tab
+}
+
+pub fn saved_progress(tab: BrowserTab) -> Progress {
+  text = tab.stored(:local, "piglet-progress") else panic("nothing is saved")
+  json.try_decode<Progress>(text) else panic("what's saved can't be read")
 }
 
 pub fn scores(tab: BrowserTab) -> List<Text> { tab.texts(css(".scoreboard dd")) }

@@ -1,8 +1,9 @@
-import test_tabs { css }
+import test_tabs { BrowserTab, css }
 import ./attempt { Attempt }
 import ./choice { Choice }
+import ./grid { Direction }
 import ./helpers { steps_from, yard_from }
-import ./page_helpers { open_game }
+import ./page_helpers { has_thing, open_game, saved_progress }
 import ./yard { Yard }
 
 test "a wild rampage has the par that was asked for, and can be won" {
@@ -73,11 +74,49 @@ test "an address in each yard keeps its rampage" {
   expect recording.start == shared_yard(chapter_number) and recording.steps == steps_from(letters)
 }
 
+fn expect_steps(tab: BrowserTab, steps: [Direction]) {
+  for i, step in steps {
+    expect tab.count(css("#moment-{i + 1} .arrow.{step.name}")) == 1
+  }
+}
+
+// A yard is known by its scale and its nests.
+fn expect_start(tab: BrowserTab, yard: Yard) {
+  expect has_thing(tab, "#moment-0", "scale", yard.scale.x, yard.scale.y)
+  for nest in yard.nests {
+    expect has_thing(tab, "#moment-0", "nest", nest.at.x, nest.at.y)
+  }
+}
+
 // The tests above run as native code, and players get JavaScript.
 test "the page shows the same steps at those addresses" with test_tabs {
   (address, _, letters) = shared_rampages[each(0..shared_rampages.size)]
-  tab = open_game("/?rampage={address}")
-  for i, step in steps_from(letters) {
-    expect tab.count(css("#moment-{i + 1} .arrow.{step.name}")) == 1
-  }
+  expect_steps(open_game("/?rampage={address}"), steps_from(letters))
+}
+
+test "an address with a long seed is played and scored as its own rampage" with test_tabs {
+  tab = open_game("/?rampage=2-123456")
+  expect_start(tab, shared_yard(2))
+  expect_steps(tab, steps_from("RLULDD"))
+  for step in [2, 12] { tab.click("Strike step {step}") }
+  tab.type("Moment", "30")
+  expect tab.is_visible("Repaired in 2 strikes!")
+    and tab.is_visible("That's par, the fewest possible.")
+}
+
+// Generated numbers lean toward small ones, so these seeds are drawn evenly from the whole range.
+test "any wild address plays its own rampage, and is scored under its own name" with test_tabs {
+  set_time_limit(2m)
+  draw = each(0..12)
+  var dice = random.new(draw)
+  (par, seed) = (1 + draw % 4, dice.below(seed_count))
+  (name, rampage) = ("{par}-{seed}", wild_rampage(par, seed))
+  tab = open_game("/?rampage={name}")
+  expect tab.is_visible("Wild Rampage No. {seed}") and tab.address().ends_with("={name}")
+  expect_start(tab, rampage.recording.start)
+  expect_steps(tab, rampage.recording.steps)
+  for step in rampage.repair { tab.click("Strike step {step}") }
+  saved = saved_progress(tab)
+  expect saved.struck.keys() == [name] and saved.struck.get(name) == rampage.repair
+  expect saved.best.keys() == [name] and saved.best.get(name) == par
 }
