@@ -52,3 +52,13 @@ pub fn Choice.rampage(self) -> Rampage {
     :wild(par, seed) => wild_rampage(par, seed)
   }
 }
+
+// A choice along with its rampage, which is kept because a wild one is slow to invent.
+pub type Chosen { pub readonly choice: Choice, pub readonly rampage: Rampage }
+  claim @rampage == @choice.rampage()
+
+pub fn Chosen.new(choice: Choice) -> Chosen {
+  claim result.choice == choice
+
+  Chosen { choice, rampage: choice.rampage() }
+}

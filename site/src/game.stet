@@ -2,7 +2,7 @@
 import router
 import storage
 import widgets/toasts
-import ./choice { Choice }
+import ./choice { Choice, Chosen }
 import ./hints { Hint, first_hint }
 import ./playhead
 import ./progress { Change, Progress }
@@ -11,32 +11,31 @@ import ./wild { Seed, seed_count }
 live saved = storage.slot("piglet-progress", Progress {})
 pub live progress = @saved.value
 
-pub var choice = wanted_choice()
+// The address, the title, the story and what's saved all go by this one value.
+var chosen = @progress.open(name_in_address())
+pub live choice = @chosen.choice
+
 pub var hint: Hint? = none
 
 // Toasts could cover a hint, so asking for one hides them until there's another to show.
 pub var are_toasts_hushed = false
 
-// A wild rampage is slow to invent, so this is apart from what changes with each strike.
-live rampage = @choice.rampage()
-
 // The strikes are kept only in what's saved, so that every tab has the same ones.
-pub live current = @progress.resume(@choice.name(), @rampage)
+pub live current = @progress.resume(@chosen)
 
-pub live steps = @rampage.recording.steps
-pub live has_made_par = @current.is_won() and @current.struck.size <= @rampage.par()
+pub live steps = @chosen.rampage.recording.steps
+pub live has_made_par = @current.is_won() and @current.struck.size <= @chosen.rampage.par()
 pub live departure = @current.departure()
 pub live reunion = @current.reunion()
 
 // The address says which rampage is open, so that it can be shared and Back works.
-fn wanted_choice() -> Choice {
-  Choice.named(router.query("rampage") else "") else @progress.first_unrepaired() else :chapter(0)
-}
+fn name_in_address() -> Text { router.query("rampage") else "" }
 
 task follow_address {
   restart on router.url
 
-  @choice = wanted_choice()
+  // Only the first address can name no rampage, and `chosen` began with the one for that.
+  if Choice.named(name_in_address()) is some(named) and named != @choice { @chosen = Chosen(named) }
   router.replace(address_of(@choice))
   playhead.play_from(1)
 }
@@ -70,8 +69,8 @@ pub fn restore_all() {
 
 // Returns false if the change is refused.
 fn apply(change: Change) -> Bool {
-  (name, played) = (@choice.name(), @rampage)
-  @saved.change(it => it.apply(change, name, played)) catch refusal {
+  played = @chosen
+  @saved.change(it => it.apply(change, played)) catch refusal {
     if refusal == :no_strikes_left {
       @are_toasts_hushed = false
       toasts.show("No strikes left. Restore a step first.")

@@ -2,8 +2,7 @@
 import json { Json }
 import ./attempt { Attempt }
 import ./chapters { chapters }
-import ./choice { Choice }
-import ./rampage { Rampage }
+import ./choice { Choice, Chosen }
 import ./story { step_count }
 import ./wild { Seed }
 
@@ -16,7 +15,9 @@ pub fn Progress.best_for(self, choice: Choice) -> Int? { @best.get(choice.name()
 pub type Change = strike(step: Int) | restore(step: Int) | restore_all
 
 // Changes a rampage's strikes as they stand here, whichever tab made them.
-pub fn Progress.apply(edit self, change: Change, name: Str, rampage: Rampage) {
+pub fn Progress.apply(edit self, change: Change, chosen: Chosen) {
+  spec name = chosen.choice.name()
+  spec rampage = chosen.choice.rampage()
   spec before = (old @struck).get(name) else []
   claim if fails { identical(self, old self) }
 
@@ -56,28 +57,29 @@ pub fn Progress.apply(edit self, change: Change, name: Str, rampage: Rampage) {
     }
   }
 
-  var attempt = @resume(name, rampage)
+  var attempt = @resume(chosen)
   match change {
     :strike(step) => attempt.strike(step)
     :restore(step) => attempt.restore(step)
-    :restore_all => attempt = Attempt(rampage)
+    :restore_all => attempt = Attempt(chosen.rampage)
   }
 
-  @struck[name] = attempt.struck
+  key = chosen.choice.name()
+  @struck[key] = attempt.struck
   if attempt.is_won() {
-    @best[name] = min(attempt.struck.size, @best.get(name) else attempt.struck.size)
+    @best[key] = min(attempt.struck.size, @best.get(key) else attempt.struck.size)
   }
 }
 
 // Picks a rampage up where it was left. Saved strikes that the rules refuse are dropped.
-pub fn Progress.resume(self, name: Str, rampage: Rampage) -> Attempt {
-  spec saved = @struck.get(name) else []
-  claim result.rampage == rampage
+pub fn Progress.resume(self, chosen: Chosen) -> Attempt {
+  spec saved = @struck.get(chosen.choice.name()) else []
+  claim result.rampage == chosen.choice.rampage()
   claim every step in result.struck { saved.has(step) }
   claim if could_be_struck(saved, result.rampage.allowance) { result.struck == saved }
 
-  var attempt = Attempt(rampage)
-  for done, step in @struck.get(name) else [] {
+  var attempt = Attempt(chosen.rampage)
+  for done, step in @struck.get(chosen.choice.name()) else [] {
     invariant if could_be_struck(saved, attempt.rampage.allowance) {
       attempt.struck == saved[..done]
     }
@@ -93,6 +95,13 @@ spec fn could_be_struck(steps: [Int], allowance: Int) -> Bool {
   steps.size <= allowance
     and steps.all_distinct(step => step)
     and every step in steps { 1 <= step <= step_count }
+}
+
+// What the page opens when its address asks for the rampage called `name`.
+pub fn Progress.open(self, name: Str) -> Chosen {
+  claim if Choice.named(name) is some(named) { result.choice == named }
+
+  Chosen(Choice.named(name) else @first_unrepaired() else :chapter(0))
 }
 
 pub fn Progress.first_unrepaired(self) -> Choice? {

@@ -120,3 +120,16 @@ test "any wild address plays its own rampage, and is scored under its own name" 
   expect saved.struck.keys() == [name] and saved.struck.get(name) == rampage.repair
   expect saved.best.keys() == [name] and saved.best.get(name) == par
 }
+
+test "Back and Forward lead to the rampages that their addresses name" with test_tabs {
+  tab = open_game("/?rampage=2-123456")
+  for label in ["Rampages", "Wild, par 3"] { tab.click(label) }
+  (_, some(name)) = tab.address().cut('=') else panic("the address has no name")
+  pushed = Choice.named(name) else panic("the address can't be read")
+  tab.back()
+  expect tab.address().ends_with("=2-123456")
+  expect_steps(tab, wild_rampage(2, 123456).recording.steps)
+  tab.forward()
+  expect tab.address().ends_with("={name}")
+  expect_steps(tab, pushed.rampage().recording.steps)
+}
