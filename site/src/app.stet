@@ -19,6 +19,9 @@ import ./timeline { Timeline }
 
 const config = site.Config { base: "./" }
 
+// Only a strike or a restore saves anything, so coming back to the game can't change what's saved.
+claim never uses Storage.set except [game.apply]
+
 var is_picking = false
 var is_helping = false
 

@@ -49,7 +49,9 @@ pub fn has_thing(tab: BrowserTab, picture: Str, sprite: Str, x: Int, y: Int) -> 
 // Whether all of an element is in the window, and not under the yard's picture or a toast.
 pub fn is_in_sight(tab: BrowserTab, target: Str, width: Int, height: Int) -> Bool {
   box = tab.bounding_box(target)
-  -1.0 < box.x and box.x + box.width < F64(width + 1)
-    and -1.0 < box.y and box.y + box.height < F64(height + 1)
+  -1.0 < box.x
+    and box.x + box.width < F64(width + 1)
+    and -1.0 < box.y
+    and box.y + box.height < F64(height + 1)
     and not tab.bounding_boxes(css(".theater, .toast")).any(cover => cover.overlaps(box))
 }

@@ -7,7 +7,13 @@ import ./story { step_count }
 import ./wild { Seed }
 
 // `best` has the fewest strikes that have repaired a rampage, and `struck` has the present ones.
-pub data Progress { best: Map<Text, Int> = Map(), struck: Map<Text, List<Int>> = Map() }
+// `in_hand` names the rampage in which a step was last struck or restored.
+pub data Progress {
+  best: Map<Text, Int> = Map(),
+  struck: Map<Text, List<Int>> = Map(),
+  in_hand: Text? = none,
+}
+
 Progress is Json
 
 pub fn Progress.best_for(self, choice: Choice) -> Int? { @best.get(choice.name()) }
@@ -19,7 +25,7 @@ pub fn Progress.apply(edit self, change: Change, chosen: Chosen) {
   spec name = chosen.choice.name()
   spec rampage = chosen.choice.rampage()
   spec before = (old @struck).get(name) else []
-  claim if fails { identical(self, old self) }
+  claim if fails { identical(self, old self) } else { @in_hand == name }
 
   // A strike is lost only by being restored.
   claim if succeeds and could_be_struck(before, rampage.allowance) {
@@ -65,6 +71,7 @@ pub fn Progress.apply(edit self, change: Change, chosen: Chosen) {
   }
 
   key = chosen.choice.name()
+  @in_hand = key
   @struck[key] = attempt.struck
   if attempt.is_won() {
     @best[key] = min(attempt.struck.size, @best.get(key) else attempt.struck.size)
@@ -99,12 +106,37 @@ spec fn could_be_struck(steps: [Int], allowance: Int) -> Bool {
 
 // What the page opens when its address asks for the rampage called `name`.
 pub fn Progress.open(self, name: Str) -> Chosen {
-  claim if Choice.named(name) is some(named) { result.choice == named }
+  spec next_chapter = @first_unrepaired() else :chapter(0)
+  claim match (Choice.named(name), Choice.named(@in_hand else "")) {
+    (some(named), _) => result.choice == named
+    (none, none) => result.choice == next_chapter
+    (none, some(held)) => {
+      (rampage, strikes) = (held.rampage(), @struck.get(held.name()) else [])
+      if could_be_struck(strikes, rampage.allowance) {
+        result.choice == if rampage.recording.is_repaired_by(strikes) { next_chapter } else { held }
+      }
+    }
+  }
 
-  Chosen(Choice.named(name) else @first_unrepaired() else :chapter(0))
+  if Choice.named(name) is some(named) { return Chosen(named) }
+  if Choice.named(@in_hand else "") is some(held) {
+    chosen = Chosen(held)
+    if not @resume(chosen).is_won() { return chosen }
+  }
+
+  Chosen(@first_unrepaired() else :chapter(0))
 }
 
+// The first chapter that has never been repaired.
 pub fn Progress.first_unrepaired(self) -> Choice? {
+  claim match result {
+    some(:chapter(first)) => 0 <= first < chapters.size
+      and @best_for(:chapter(first)) is none
+      and every index in 0..first { @best_for(:chapter(index)) is not none }
+    some(:wild(_, _)) => false
+    none => every index in 0..chapters.size { @best_for(:chapter(index)) is not none }
+  }
+
   for index in 0..chapters.size {
     if @best_for(:chapter(index)) is none { return Choice.chapter(index) }
   }
