@@ -1,5 +1,5 @@
 // The first chapter begins D L R U U R, from the square at (1, 2).
-import test_tabs { BrowserTab, css, open_tab, wait }
+import test_tabs { BrowserTab, becomes_true, css, open_tab, wait }
 
 with test_tabs
 
@@ -56,4 +56,35 @@ test "with reduced motion, the piglet is never between squares" {
   tab.visit("/")
   wait(500ms)
   expect piglet(tab) == "translate(50.0 350.0) rotate(0.0)"
+}
+
+// A square's middle is at 50 past each hundred.
+fn is_between_squares(tab: BrowserTab) -> Bool {
+  transform = piglet(tab) else panic("the piglet isn't drawn")
+  not (transform.contains("50.0 ") and transform.ends_with("50.0) rotate(0.0)"))
+}
+
+// Watches for about three steps.
+fn is_seen_walking(tab: BrowserTab) -> Bool { becomes_true(1s, () => is_between_squares(tab)) }
+
+test "turning reduced motion on or off applies to the next play, with no reload" {
+  tab = open_tab("/")
+  tab.set_frame_rate(10)
+  for is_reduced in [true, false, true] {
+    tab.press("end")
+    tab.set_reduced_motion(is_reduced)
+    tab.press("home")
+    tab.click("Play")
+    expect is_seen_walking(tab) == not is_reduced
+  }
+}
+
+test "turning reduced motion on or off applies to a story that's already playing" {
+  tab = open_tab("/")
+  tab.set_frame_rate(10)
+  for is_reduced in [true, false] {
+    tab.set_reduced_motion(is_reduced)
+    wait(400ms)
+    expect is_seen_walking(tab) == not is_reduced and tab.is_visible("Pause")
+  }
 }

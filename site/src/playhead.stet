@@ -16,7 +16,10 @@ pub live has_ended = @time >= F64(step_count)
 
 // For someone who has asked for less motion, each step is shown whole.
 pub live shown_time = if @is_calm { F64(@moment) } else { @time }
-var is_calm = Window.matches_media("(prefers-reduced-motion: reduce)")
+var is_calm = false
+
+// The setting can change at any time, so it's read whenever the story starts or moves on.
+fn read_motion_setting() { @is_calm = Window.matches_media("(prefers-reduced-motion: reduce)") }
 
 task run_time {
   run while @time < F64(@last_moment)
@@ -24,6 +27,7 @@ task run_time {
   var last_frame = await Window.next_frame()
   loop {
     now = await Window.next_frame()
+    read_motion_setting()
 
     // A hidden tab gets no frames, so a long gap counts as a short one.
     seconds = min(now - last_frame, 250.0) / 1000.0
@@ -40,6 +44,7 @@ pub fn jump_to(target: Int) {
 
 // Plays one step, and stops.
 pub fn watch(step: Int) {
+  read_motion_setting()
   jump_to(step)
   if 1 <= step <= step_count { @time -= 0.999 }
 }
