@@ -1,5 +1,5 @@
 // Only step 11 repairs the second chapter in one strike.
-import test_tabs { BrowserTab, css, wait }
+import test_tabs { BrowserTab, css, role, wait }
 import ./page_helpers { is_in_sight, moments_with, open_game }
 
 with test_tabs
@@ -160,5 +160,21 @@ test "a hint stays in sight while the story plays" {
   while tab.is_visible("Pause") {
     expect hint_faults(tab, 1, 320, height) == []
     wait(400ms)
+  }
+}
+
+test "in any window, the notice that nothing can be saved doesn't cover a hint, and isn't lost" {
+  set_time_limit(2m)
+  tab = open_game("/?rampage=2")
+  tab.set_storage_full(true)
+  for (width, height) in window_sizes {
+    tab.resize(width, height)
+    tab.click("Strike step 17")
+    tab.press_in("Rampages", "h")
+    notice = tab.bounding_box(role(:alert))
+    expect hint_faults(tab, 17, width, height) == []
+    expect not tab.bounding_boxes(css(".advice, .hinted")).any(part => part.overlaps(notice))
+    tab.press("z")
+    expect tab.has_text(role(:alert), "Your changes couldn't be saved")
   }
 }
