@@ -26,6 +26,7 @@
 .hinted ~ .moment, .hinting > * { order: 1; }
 .hinting .remarks { grid-column: 2 / -1; grid-row: auto; align-self: center; }
 .hinting .restore-all { grid-column: 2 / -1; justify-self: start; margin-inline-start: 0.5rem; }
+.hinting .notices { order: 0; grid-column: 1 / -1; }
 .hinting .advice button { flex: none; }
 
 .hinting .advice {
