@@ -48,6 +48,9 @@ return, except that a turn is also proved to end without a panic.
 | A hint is to restore a step if the strikes can't make par, and otherwise is about a step that keeps par in reach. There's one until par is made. If restoring one step is enough, it names such a step. The stretch that it points to holds its step, and asking again names that step. | hints.stet |
 | Saved strikes that the rules allow are picked up again just as they were, and one is lost only by being restored. Striking or restoring touches no other rampage's strikes or score. It never loses a best score or makes it worse, and only a win sets one, to the number of its strikes. | progress.stet |
 | The name in a rampage's address reads back as that rampage's, so no two share one. | choice.stet |
+| A rampage's name always opens that rampage, whatever was played last. The strikes and the best score under a name are judged on that name's own rampage. | choice.stet, progress.stet |
+| Every strike or restore puts its rampage in hand, and a refused one changes nothing. With no rampage named, the one in hand opens unless its strikes repair it. Otherwise the first chapter with no best score opens, or else chapter 1. Saved strikes that break the rules are only tested here. | progress.stet |
+| Only the function that strikes and restores can save anything, so opening a rampage doesn't. The compiler checks this one. | app.stet |
 
 The proofs stop at those functions' answers. These are only tested.
 
@@ -57,6 +60,11 @@ The proofs stop at those functions' answers. These are only tested.
   one tab and in two.
 - That each part of the page fits its box in windows from 320 pixels wide, and that a control is in
   sight when the keyboard reaches it.
+- That a hint and its first step are in sight together and cover no control, at nine sizes of window,
+  and that a change to "reduce motion" applies at once.
+- That the page reads a rampage's name from its address, on loading and at Back and Forward, and
+  that a name's par and seed reach the inventor. Wild addresses from across the range of seeds are
+  read back step by step, and won.
 - That a chapter's plan is read as it's drawn, with each gate beside its post.
 - That every chapter passes the check, and that a wild rampage is found for a seed. A thorough
   run tries about two hundred of the four million wild ones. All of them have been tried once, as
@@ -72,6 +80,11 @@ to them yet.
 - The brief's deletions are called strikes. Any of the thirty steps can be struck, even the first or
   the last.
 - A rampage has one set of strikes in a browser, so two tabs at it show the same story.
+- A hint takes a row of the timeline, under its first step, and its button goes with it. The H key
+  scrolls there and leaves the focus where it was, even if that's then off the screen.
+- So that nothing covers a hint, asking for one hides any "No strikes left" toasts, and a notice that
+  nothing can be saved moves to the row below it.
+- A restore in a tab that's behind puts its rampage in hand, even if another tab had already made it.
 - The old story is always the recording, and not the story before the latest strike.
 - A struck step takes no turn. That only shows in a yard with a goose, which moves once a turn.
 - Geese move in the order that a chapter's plan is read, so the earlier of two gets a square that
@@ -93,4 +106,5 @@ to them yet.
 
 The page uses Stet's look, icons, dialogs, toasts, tooltips and shortcuts. It leaves extra/undo,
 because that goes back through changes in order, while here any one strike can be restored. It leaves
-extra/sortable, because steps are never reordered.
+extra/sortable, because steps are never reordered. A hint is neither a toast nor a widgets/floating
+panel, because those lie over the page, and could cover a step or the focus.
