@@ -19,7 +19,9 @@ pub live shown_time = if @is_calm { F64(@moment) } else { @time }
 var is_calm = false
 
 // The setting can change at any time, so it's read whenever the story starts or moves on.
-fn read_motion_setting() { @is_calm = Window.matches_media("(prefers-reduced-motion: reduce)") }
+fn read_motion_setting() {
+  @is_calm = Window.matches_media("(prefers-reduced-motion: reduce)")
+}
 
 task run_time {
   run while @time < F64(@last_moment)
