@@ -19,6 +19,35 @@ consequences. Leave every egg whole and the piglet on the scale.
 - "How to play" explains the bales, buckets, gates and geese, and lists the keys.
 - With the device's "reduce motion" on, each step is shown whole. Changing that needs no reload.
 
+## The workshop
+
+"Workshop", in "Rampages", is where you make a rampage of your own, by mouse, touch or keyboard.
+
+- A browser has one draft, which survives a reload. "Clear" returns it to bare grass, with the scale
+  in the middle and no steps. "Copy to the workshop" replaces it with the open rampage's yard and
+  recorded steps. "Undo" takes back each change since the page loaded, those two included.
+- Choose a piece, and press a square to replace what's there. Placing the scale moves it, and nothing
+  can replace it. A gate needs a post beside it, and you choose if there are several. Replacing a
+  post removes its gates. There are four geese at most, which move in the reading order of their
+  starting squares. A refusal says why, and changes nothing.
+- Record up to thirty steps, bumps included. You can see any moment, and change, insert or remove any
+  step. Changing the yard keeps the steps. "Invent steps" replaces them with thirty of a chosen par,
+  or says within five seconds that it found none.
+- The verdict is the first that applies of: no nest, steps to go, nothing to repair, no repair in 4
+  strikes or fewer, and the par with its number of repairs. Only the last enables "Play it" and
+  "Copy link". It comes within two seconds of a change, and is never an earlier draft's.
+- A homemade rampage plays like any other, and "Next" goes where it does after chapter 12. Its title
+  has up to 40 characters and is shown as typed. A blank one is "Homemade Rampage".
+- Its address holds the yard, the steps and the title. One that holds no draft that "Play it" would
+  accept says so, and opens what the bare address would. Opening a link saves nothing.
+- The same yard and steps are one rampage, with one set of strikes and one best score, whatever the
+  title. A copy of a chapter or a wild rampage is scored apart from it.
+- "Rampages" lists a homemade one once "Play it", "Copy link", a strike or a restore has been used on
+  it, most recent first, with the title that it had then. "Remove" unlists it, and keeps its strikes
+  and score.
+
+## Running it
+
 It's written in Stet, whose pages are experimental. It has only been tried in Chromium.
 
     stet run --watch    # serves it at http://127.0.0.1:8080, and needs Node 22.15 or later
