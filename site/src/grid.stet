@@ -1,4 +1,5 @@
 // The squares of the farmyard. x counts from the left, and y from the top.
+import json { Json }
 
 pub const columns = 7
 pub const rows = 5
@@ -9,6 +10,8 @@ pub table Direction | dx: Int | dy: Int | letter: Char {
   down              | 0       | 1       | 'D'
   left              | -1      | 0       | 'L'
 }
+
+pub Direction is Json
 
 pub table opposite(direction: Direction) -> Direction {
   :up    => :down
