@@ -1,4 +1,5 @@
 // Shared by the tests of the rules.
+import ./design { Design }
 import ./grid { Direction, Square }
 import ./plan
 import ./story { Recording }
@@ -61,3 +62,10 @@ pub fn recording_from(corner: [Str], letters: Str) -> Recording {
 pub fn busy_yard() -> Yard {
   yard_from([". e . H . . e", ". b . . = . .", ". . H S + . T", "e . . b . . .", ". W . . . e ."])
 }
+
+pub fn design_from(corner: [Str], letters: Str) -> Design {
+  pieces = Design.copy_of(recording_from(corner, "")).pieces
+  Design.of(pieces, steps_from(letters)) else panic("there are too many steps")
+}
+
+pub fn in_bucket_yard(letters: Str) -> Design { design_from([".", ".", ". . . S b e e"], letters) }

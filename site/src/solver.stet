@@ -98,3 +98,23 @@ fn search(
 
   if yard.is_repaired() { some([]) } else { none }
 }
+
+// How many sets of exactly `size` steps repair the recording when they're struck.
+pub fn count_repairs(recording: Recording, size: Int) -> Int {
+  count_from(recording, copy recording.start, 1, size)
+}
+
+// Counts the sets by their earliest step, so the turns before that are played only once.
+fn count_from(recording: Recording, take from: Yard, first_step: Int, left: Int) -> Int {
+  var yard = from, count = 0
+  for step in first_step..step_count + 1 {
+    if left > 0 {
+      count += count_from(recording, copy yard, step + 1, left - 1)
+    }
+
+    _ = yard.take_turn(recording.steps[step - 1])
+    if yard.smashed_count() > 0 { return count }
+  }
+
+  if left == 0 and yard.is_repaired() { count + 1 } else { count }
+}

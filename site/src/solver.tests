@@ -1,4 +1,5 @@
 import random
+import ./chapters { chapters }
 import ./grid { Direction }
 import ./helpers { busy_yard, recording_from, yard_from }
 
@@ -31,4 +32,24 @@ test "the search agrees with trying every pair of steps" {
   found = fewest_more(recording, [], 2)
   expect found.map(strikes => Int(strikes.size)) == fewest_by_trying_all(recording)
   if found is some(strikes) { expect recording.is_repaired_by(strikes) }
+}
+
+fn count_by_trying_all(recording: Recording, struck: [Int], size: Int) -> Int {
+  if struck.size == size {
+    return if recording.is_repaired_by(struck) { 1 } else { 0 }
+  }
+
+  var count = 0
+  for step in (struck.last() else 0) + 1..=step_count {
+    count += count_by_trying_all(recording, struck + [step], size)
+  }
+
+  count
+}
+
+test "the count of repairs agrees with trying every set of steps" {
+  set_time_limit(2m)
+  (index, size) = each((0, 1), (0, 2), (0, 3), (5, 2), (7, 3), (9, 2), (10, 3), (11, 3), (11, 4))
+  recording = chapters[index].rampage().recording
+  expect count_repairs(recording, size) == count_by_trying_all(recording, [], size)
 }
