@@ -65,6 +65,9 @@ pub fn Design.new() -> Design {
 // Returns none if the pieces or the steps break a rule.
 pub fn Design.of(take pieces: List<Piece>, take steps: List<Direction>) -> Design? {
   claim if result is some(made) { made.pieces == old pieces and made.steps == old steps }
+  claim every design: Design {
+    if design.pieces == old pieces and design.steps == old steps { result == design }
+  }
 
   if pieces.size != square_count or steps.size > step_count { return none }
   if pieces.count(piece => piece == :scale) != 1 { return none }
