@@ -9,6 +9,8 @@ button:not(.primary, .ghost, .plain, :disabled):hover { border-color: var(--prim
 .masthead h1 { margin: 0; font-size: 1.7rem; white-space: nowrap; }
 .masthead p { flex: 1; margin: 0.3rem 0.5rem 0; color: var(--muted-foreground); }
 
+.broken-link { margin: 0 0 0.6rem; }
+
 /* The yard's column is narrow enough for its picture and controls to fit the window's height. */
 main {
   display: grid;
@@ -20,7 +22,7 @@ main {
 .story, .history, .theater { display: grid; grid-template-columns: minmax(0, 1fr); gap: 0.6rem; }
 .story { position: sticky; top: 0.5rem; }
 .story hgroup { min-height: 3.9rem; align-content: center; }
-.story h2 { margin: 0; font-size: 1.35rem; }
+.story h2 { margin: 0; font-size: 1.35rem; white-space: pre-wrap; overflow-wrap: anywhere; }
 .story hgroup p { margin: 0; }
 
 .stage { display: block; width: 100%; border-radius: 14px; }

@@ -29,6 +29,9 @@ view Page() {
   <div class="page" on.keydown={keys.press(event)}>
     <Sprites/>
     <Masthead/>
+    if game.is_link_broken {
+      <p class="alert warning broken-link" role="alert">"That link isn't a rampage that can be played."</p>
+    }
     <main>
       <section class="story" aria-label="The yard">
         <hgroup>

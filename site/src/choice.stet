@@ -1,21 +1,33 @@
 // Which rampage to play.
 import ./chapters { chapters }
+import ./draft { Title, design_named, name_of, shown_title }
+import ./homemade { Homemade }
 import ./inventor { Par }
 import ./rampage { Rampage }
 import ./wild { Seed, wild_rampage }
 
-pub type Choice = chapter(index: Int) | wild(par: Par, seed: Seed)
+pub type Choice =
+  | chapter(index: Int)
+  | wild(par: Par, seed: Seed)
+  | homemade(made: Homemade, title: Title)
 
 // A choice's name is in the page's address, and in what's saved.
 pub fn Choice.name(self) -> Text {
   match self {
     :chapter(index) => "{index + 1}"
     :wild(par, seed) => "{par}-{seed}"
+    :homemade(made, _) => name_of(made.design)
   }
 }
 
-pub fn Choice.named(name: Str) -> Choice? {
+// Only a homemade rampage takes the title.
+pub fn Choice.named(name: Str, title: Str = "") -> Choice? {
   claim if result is some(:chapter(index)) { 0 <= index < chapters.size }
+
+  if design_named(name) is some(design) {
+    made = Homemade.of(design) catch _ { return none }
+    return Choice.homemade(made, try Title.of(title))
+  }
 
   (first, second) = name.cut('-')
   number = try first.to_int()
@@ -29,13 +41,26 @@ pub fn Choice.named(name: Str) -> Choice? {
 // An address leads back to the choice that it was made for, so no two rampages share a name.
 pub proof fn a_name_reads_back(choice: Choice) {
   require if choice is :chapter(index) { 0 <= index < chapters.size }
-  claim Choice.named(choice.name()) == some(choice)
+  claim match choice {
+    :homemade(made, title) => Choice.named(choice.name(), title) is some(:homemade(again, shown))
+      and again.design == made.design
+      and again.rampage.recording == made.rampage.recording
+      and again.rampage.allowance == made.rampage.allowance
+      and shown == title
+    else => Choice.named(choice.name()) == some(choice)
+  }
+}
+
+// The title that a maker typed, which has to be kept beside the name.
+pub fn Choice.typed_title(self) -> Text {
+  if self is :homemade(_, title) { title } else { "" }
 }
 
 pub fn Choice.title(self) -> Text {
   match self {
     :chapter(index) => "{index + 1}. {chapters[index].title}"
     :wild(_, seed) => "Wild Rampage No. {seed}"
+    :homemade(_, title) => shown_title(title)
   }
 }
 
@@ -43,6 +68,7 @@ pub fn Choice.blurb(self) -> Text {
   match self {
     :chapter(index) => chapters[index].blurb
     :wild(_, _) => "Made up on the spot. Send a friend the address to challenge them."
+    :homemade(_, _) => "Made in the workshop. Send a friend the address to challenge them."
   }
 }
 
@@ -50,6 +76,7 @@ pub fn Choice.rampage(self) -> Rampage {
   match self {
     :chapter(index) => chapters[index].rampage()
     :wild(par, seed) => wild_rampage(par, seed)
+    :homemade(made, _) => made.rampage
   }
 }
 

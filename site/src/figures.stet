@@ -23,9 +23,11 @@ pub view Ground(scene: Scene) {
 }
 
 pub view Things(scene: Scene) {
-  for i, thing in scene.after.yard.things key i {
+  things = scene.after.yard.things
+
+  for i, thing in things key i {
     // A gate draws its own post, so that the post is always on top.
-    if thing.kind == :post { continue }
+    if thing.kind == :post and things.any(other => other.kind == :gate(thing.at)) { continue }
     <g transform={scene.thing_pose(i).transform()}>
       <use href="#{sprite_of(thing.kind)}" class.mirrored={thing.kind == :goose(:left)}/>
       if thing.kind is :goose(heading) { <use href="#pointer" class="pointing-{heading.name}"/> }

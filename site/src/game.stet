@@ -2,6 +2,7 @@
 import router
 import storage
 import widgets/toasts
+import ./address
 import ./choice { Choice, Chosen }
 import ./hints { Hint, first_hint }
 import ./playhead
@@ -12,7 +13,7 @@ live saved = storage.slot("piglet-progress", Progress {})
 pub live progress = @saved.value
 
 // The address, the title, the story and what's saved all go by this one value.
-var chosen = @progress.open(name_in_address())
+var chosen = @progress.open(address.name(), address.typed_title())
 pub live choice = @chosen.choice
 
 pub var hint: Hint? = none
@@ -28,15 +29,25 @@ pub live has_made_par = @current.is_won() and @current.struck.size <= @chosen.ra
 pub live departure = @current.departure()
 pub live reunion = @current.reunion()
 
-// The address says which rampage is open, so that it can be shared and Back works.
-fn name_in_address() -> Text { router.query("rampage") else "" }
+// Whether the page came here by a link to a homemade rampage that can't be played.
+pub var is_link_broken = false
 
 task follow_address {
   restart on router.url
 
-  // Only the first address can name no rampage, and `chosen` began with the one for that.
-  if Choice.named(name_in_address()) is some(named) and named != @choice { @chosen = Chosen(named) }
-  router.replace(address_of(@choice))
+  if router.arrival != :replaced { @is_link_broken = false }
+
+  // Comparing the words first saves checking a homemade rampage twice.
+  if address.name() != @choice.name() or address.typed_title() != @choice.typed_title() {
+    match Choice.named(address.name(), address.typed_title()) {
+      some(named) => @chosen = Chosen(named)
+
+      // Only the first address can name no rampage, and `chosen` began with the one for that.
+      none => @is_link_broken = address.is_homemade()
+    }
+  }
+
+  router.replace(address.of_choice(@choice))
   playhead.play_from(1)
 }
 
@@ -47,9 +58,7 @@ task drop_hint {
   @hint = none
 }
 
-fn address_of(choice: Choice) -> Href { "?rampage={choice.name()}" }
-
-pub fn go_to(choice: Choice) { router.push(address_of(choice)) }
+pub fn go_to(choice: Choice) { router.push(address.of_choice(choice)) }
 
 pub fn go_on() { go_to(@progress.after(@choice, new_seed())) }
 

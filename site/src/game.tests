@@ -2,11 +2,9 @@
 // in the repaired story step 11 is a bump.
 import random { Rng }
 import test_tabs { BrowserTab, css, wait }
-import ./page_helpers { has_thing, moments_with, open_game, route, scores }
+import ./page_helpers { has_thing, moments_with, open_game, route, scores, title }
 
 with test_tabs
-
-fn title(tab: BrowserTab) -> Text { tab.texts(css(".story h2")).join("") }
 
 test "the banner waits for the repaired story to end, and leads to the next chapter" {
   tab = open_game()

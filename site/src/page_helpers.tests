@@ -55,3 +55,11 @@ pub fn is_in_sight(tab: BrowserTab, target: Str, width: Int, height: Int) -> Boo
     and box.y + box.height < F64(height + 1)
     and not tab.bounding_boxes(css(".theater, .toast")).any(cover => cover.overlaps(box))
 }
+
+pub fn title(tab: BrowserTab) -> Text { tab.texts(css(".story h2")).join("") }
+
+// An address in the bucket yard, written by hand.
+pub fn bucket_link(steps: Str) -> Text { "/?yard=oooooooooooooooooSbeeoooooooooooooo&steps={steps}" }
+
+// This one has par 2, and is repaired by striking steps 29 and 30.
+pub fn good_link() -> Text { bucket_link("UD".repeat(14) + "RL") }

@@ -7,11 +7,13 @@ import ./story { step_count }
 import ./wild { Seed }
 
 // `best` has the fewest strikes that have repaired a rampage, and `struck` has the present ones.
-// `in_hand` names the rampage in which a step was last struck or restored.
+// `in_hand` names the rampage in which a step was last struck or restored. If that one is homemade,
+// `title_in_hand` is the title that it had then.
 pub data Progress {
   best: Map<Text, Int> = Map(),
   struck: Map<Text, List<Int>> = Map(),
   in_hand: Text? = none,
+  title_in_hand: Text = "",
 }
 
 Progress is Json
@@ -26,6 +28,7 @@ pub fn Progress.apply(edit self, change: Change, chosen: Chosen) {
   spec rampage = chosen.choice.rampage()
   spec before = (old @struck).get(name) else []
   claim if fails { identical(self, old self) } else { @in_hand == name }
+  claim if succeeds { @title_in_hand == chosen.choice.typed_title() }
 
   // A strike is lost only by being restored.
   claim if succeeds and could_be_struck(before, rampage.allowance) {
@@ -72,6 +75,7 @@ pub fn Progress.apply(edit self, change: Change, chosen: Chosen) {
 
   key = chosen.choice.name()
   @in_hand = key
+  @title_in_hand = chosen.choice.typed_title()
   @struck[key] = attempt.struck
   if attempt.is_won() {
     @best[key] = min(attempt.struck.size, @best.get(key) else attempt.struck.size)
@@ -105,9 +109,9 @@ spec fn could_be_struck(steps: [Int], allowance: Int) -> Bool {
 }
 
 // What the page opens when its address asks for the rampage called `name`.
-pub fn Progress.open(self, name: Str) -> Chosen {
+pub fn Progress.open(self, name: Str, title: Str) -> Chosen {
   spec next_chapter = @first_unrepaired() else :chapter(0)
-  claim match (Choice.named(name), Choice.named(@in_hand else "")) {
+  claim match (Choice.named(name, title), Choice.named(@in_hand else "", @title_in_hand)) {
     (some(named), _) => result.choice == named
     (none, none) => result.choice == next_chapter
     (none, some(held)) => {
@@ -118,8 +122,8 @@ pub fn Progress.open(self, name: Str) -> Chosen {
     }
   }
 
-  if Choice.named(name) is some(named) { return Chosen(named) }
-  if Choice.named(@in_hand else "") is some(held) {
+  if Choice.named(name, title) is some(named) { return Chosen(named) }
+  if Choice.named(@in_hand else "", @title_in_hand) is some(held) {
     chosen = Chosen(held)
     if not @resume(chosen).is_won() { return chosen }
   }
@@ -133,7 +137,7 @@ pub fn Progress.first_unrepaired(self) -> Choice? {
     some(:chapter(first)) => 0 <= first < chapters.size
       and @best_for(:chapter(first)) is none
       and every index in 0..first { @best_for(:chapter(index)) is not none }
-    some(:wild(_, _)) => false
+    some(:wild(_, _) | :homemade(_, _)) => false
     none => every index in 0..chapters.size { @best_for(:chapter(index)) is not none }
   }
 
@@ -148,7 +152,7 @@ pub fn Progress.first_unrepaired(self) -> Choice? {
 pub fn Progress.after(self, choice: Choice, seed: Seed) -> Choice {
   match choice {
     :chapter(index) if index + 1 < chapters.size => :chapter(index + 1)
-    :chapter(_) => @first_unrepaired() else :wild(3, seed)
+    :chapter(_) | :homemade(_, _) => @first_unrepaired() else :wild(3, seed)
     :wild(par, _) => :wild(par, seed)
   }
 }

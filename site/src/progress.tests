@@ -1,3 +1,6 @@
+import ./helpers { in_bucket_yard }
+import ./homemade { Homemade }
+
 test "after the last chapter comes one that was skipped, and then a wild rampage" {
   var progress = Progress {}
   for number in 1..=12 {
@@ -6,7 +9,10 @@ test "after the last chapter comes one that was skipped, and then a wild rampage
 
   expect progress.after(:chapter(0), 9) == :chapter(1)
   expect progress.after(:chapter(11), 9) == :chapter(4)
+  homemade = Choice.homemade(Homemade.of(in_bucket_yard("UD".repeat(14) + "RL")), "")
+  expect progress.after(homemade, 9) == :chapter(4)
   progress.best["5"] = 2
+  expect progress.after(homemade, 9) == :wild(3, 9)
   expect progress.after(:chapter(11), 9) == :wild(3, 9)
   expect progress.after(:wild(2, 1), 9) == :wild(2, 9)
 }

@@ -1,0 +1,30 @@
+// The page's addresses, which say what's open, so that it can be shared and Back works.
+import router
+import ./choice { Choice }
+import ./draft { Draft, name_with }
+import ./spelling { spell_steps, spell_yard }
+
+pub fn of_choice(choice: Choice) -> Href {
+  if choice is :homemade(made, title) { return of_draft(Draft { design: made.design, title }) }
+  "?rampage={choice.name()}"
+}
+
+// The title comes last, so a link that has lost its end loses that first.
+pub fn of_draft(draft: Draft) -> Href {
+  (yard, steps) = (spell_yard(draft.design), spell_steps(draft.design))
+  if draft.title.is_empty() { return "?yard={yard}&steps={steps}" }
+  "?yard={yard}&steps={steps}&title={draft.title}"
+}
+
+// Either part is enough, so that a link is still known for one when the other is damaged.
+pub fn is_homemade() -> Bool {
+  router.query("rampage") is none
+    and (router.query("yard") is not none or router.query("steps") is not none)
+}
+
+pub fn name() -> Text {
+  if not is_homemade() { return router.query("rampage") else "" }
+  name_with(router.query("yard") else "", router.query("steps") else "")
+}
+
+pub fn typed_title() -> Text { router.query("title") else "" }
