@@ -41,6 +41,11 @@ dialog.picker { width: min(60rem, 100vw - 1.5rem); max-width: none; }
 .wild { display: flex; flex-wrap: wrap; align-items: center; gap: 0.5rem; margin-top: 1rem; }
 .wild p { flex: 1 1 18rem; margin: 0; }
 
+.homemade { outline: none; }
+.homemade li { display: grid; grid-template: 1fr auto / minmax(0, 1fr); gap: 0.2rem; }
+.homemade:has(li) { margin-top: 1rem; }
+.homemade b { white-space: pre-wrap; overflow-wrap: anywhere; }
+
 dialog.help { width: min(46rem, 100vw - 1.5rem); max-width: none; }
 .help p { margin: 0 0 0.8rem; }
 .help h3 { margin: 1rem 0 0.2rem; }

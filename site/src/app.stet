@@ -8,6 +8,7 @@ import ./footnote { Footnote }
 import ./game
 import ./help { Help }
 import ./keys
+import ./listing
 import ./picker { Picker }
 import ./playhead
 import ./rosette { Banner }
@@ -19,8 +20,8 @@ import ./timeline { Timeline }
 
 const config = site.Config { base: "./" }
 
-// Only a strike or a restore saves anything, so coming back to the game can't change what's saved.
-claim never uses Storage.set except [game.apply]
+// Only these save anything, so opening a rampage or a link can't change what's saved.
+claim never uses Storage.set except [game.apply, listing.remove]
 
 var is_picking = false
 var is_helping = false
@@ -30,7 +31,9 @@ view Page() {
     <Sprites/>
     <Masthead/>
     if game.is_link_broken {
-      <p class="alert warning broken-link" role="alert">"That link isn't a rampage that can be played."</p>
+      <p class="alert warning broken-link" role="alert">
+        "That link isn't a rampage that can be played."
+      </p>
     }
     <main>
       <section class="story" aria-label="The yard">

@@ -5,6 +5,7 @@ import widgets/toasts
 import ./address
 import ./choice { Choice, Chosen }
 import ./hints { Hint, first_hint }
+import ./listing
 import ./playhead
 import ./progress { Change, Progress }
 import ./wild { Seed, seed_count }
@@ -88,6 +89,7 @@ fn apply(change: Change) -> Bool {
     return false
   }
 
+  listing.note_use(played.choice)
   true
 }
 

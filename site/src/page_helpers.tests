@@ -59,7 +59,17 @@ pub fn is_in_sight(tab: BrowserTab, target: Str, width: Int, height: Int) -> Boo
 pub fn title(tab: BrowserTab) -> Text { tab.texts(css(".story h2")).join("") }
 
 // An address in the bucket yard, written by hand.
-pub fn bucket_link(steps: Str) -> Text { "/?yard=oooooooooooooooooSbeeoooooooooooooo&steps={steps}" }
+pub fn bucket_link(steps: Str) -> Text {
+  "/?yard=oooooooooooooooooSbeeoooooooooooooo&steps={steps}"
+}
 
 // This one has par 2, and is repaired by striking steps 29 and 30.
 pub fn good_link() -> Text { bucket_link("UD".repeat(14) + "RL") }
+
+// The titles of the homemade rampages in "Rampages".
+pub fn listed(tab: BrowserTab) -> List<Text> {
+  tab.click("Rampages")
+  titles = tab.texts(css(".homemade b"))
+  tab.click("Close")
+  titles
+}

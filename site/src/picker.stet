@@ -1,17 +1,28 @@
 // The dialog in which a rampage is chosen.
 import icons { Icon }
+import router
 import widgets/dialog
+import ./address
 import ./chapters { chapters }
 import ./choice { Choice }
+import ./draft { name_of, shown_title }
 import ./figures { Ground, Miniature, Piglet, Things }
 import ./game
+import ./listing
 import ./motion { Scene }
 import ./rosette { Rosette }
+import ./shelf { Listed }
 import ./story { Frame }
+import ./yard { Yard }
 
 pub view Picker(on.close) {
   fn pick(choice: Choice) {
     game.go_to(choice)
+    on.close()
+  }
+
+  fn open(to: Href) {
+    router.push(to)
     on.close()
   }
 
@@ -35,28 +46,58 @@ pub view Picker(on.close) {
         </button>
       }
     </div>
+    <ol class="chapters homemade" aria-label="Homemade rampages" tabindex="-1">
+      for item in listing.items key name_of(item.draft.design) {
+        <li><HomemadeTile item={item} on.pick={open(address.of_draft(item.draft))}/></li>
+      }
+    </ol>
   </dialog.Dialog>
 }
 
 view ChapterTile(index: Int, on.pick) {
-  live choice = Choice.chapter(index)
-  live start = Frame { yard: chapters[index].yard() }
-  live scene = Scene { before: @start, after: @start, facing: :down, progress: 1.0 }
-  par = chapters[index].par
+  choice = Choice.chapter(index)
 
-  <button
-    class="plain chapter"
+  <Tile
     id="chapter-{index + 1}"
-    aria-current={@choice == game.choice}
+    name={choice.name()}
+    heading={choice.title()}
+    yard={chapters[index].yard()}
+    par={chapters[index].par}
     on.click={on.pick()}
+  />
+}
+
+view HomemadeTile(item: Listed, on.pick) {
+  heading = shown_title(item.draft.title)
+
+  <Tile
+    name={name_of(item.draft.design)}
+    heading={heading}
+    yard={item.draft.design.yard()}
+    par={item.par}
+    on.click={on.pick()}
+  />
+  <button
+    class="ghost small"
+    aria-label="Remove {heading}"
+    on.click={listing.remove(item.draft.design)}
   >
+    <Icon name={icons.x}/>"Remove"
+  </button>
+}
+
+view Tile(name: Str, heading: Str, yard: Yard, par: Int, ...button) {
+  live start = Frame { yard }
+  live scene = Scene { before: @start, after: @start, facing: :down, progress: 1.0 }
+
+  <button class="plain chapter" aria-current={name == game.choice.name()} ...>
     <Miniature>
       <Ground scene={@scene}/>
       <Things scene={@scene}/>
       <Piglet scene={@scene}/>
     </Miniature>
-    <b>{@choice.title()}</b>
-    if game.progress.best_for(@choice) is some(best) {
+    <b>{heading}</b>
+    if game.progress.best.get(name) is some(best) {
       <small>"Par {par}, repaired in {best}"</small>
       <Rosette is_gold={best <= par}/>
     } else {
