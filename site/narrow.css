@@ -37,6 +37,7 @@
   /* What a hint or the keyboard's focus scrolls to has to come out from under the yard. */
   .narrator button, .history button { scroll-margin-top: calc(37dvh + 4.5rem); }
   .moment { scroll-margin-top: calc(37dvh + 6.5rem); }
+  .bench :is(button, input, select) { scroll-margin-top: calc(37dvh + 7.5rem); }
 }
 
 @media (max-width: 620px) {
@@ -74,6 +75,6 @@
 @media (max-height: 500px) and (max-width: 620px) {
   .theater { position: static; }
   .proscenium { width: 100%; }
-  .narrator button, .history button { scroll-margin-top: 0; }
+  .narrator button, .history button, .bench :is(button, input, select) { scroll-margin-top: 0; }
   .moment { scroll-margin-top: 2.5rem; }
 }

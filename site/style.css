@@ -4,6 +4,7 @@
 @import "./timeline.css";
 @import "./prizes.css";
 @import "./dialogs.css";
+@import "./workshop.css";
 @import "./narrow.css";
 
 @palette { color: #c23d62; gray: warm }

@@ -4,6 +4,12 @@ import ./choice { Choice }
 import ./draft { Draft, name_with }
 import ./spelling { spell_steps, spell_yard }
 
+pub fn of_workshop() -> Href { "?workshop" }
+
+pub fn is_workshop() -> Bool {
+  router.query("rampage") is none and router.query("workshop") is not none
+}
+
 pub fn of_choice(choice: Choice) -> Href {
   if choice is :homemade(made, title) { return of_draft(Draft { design: made.design, title }) }
   "?rampage={choice.name()}"

@@ -3,6 +3,7 @@ import icons { Icon }
 import site
 import widgets/toasts
 import widgets/tooltips
+import ./address
 import ./controls { Caption, StrikeButton, Transport }
 import ./footnote { Footnote }
 import ./game
@@ -17,17 +18,24 @@ import ./speaker { SoundButton }
 import ./sprites { Sprites }
 import ./stage { Stage }
 import ./timeline { Timeline }
+import ./workbench
+import ./workshop { Workshop }
 
 const config = site.Config { base: "./" }
 
 // Only these save anything, so opening a rampage or a link can't change what's saved.
-claim never uses Storage.set except [game.apply, listing.remove]
+claim never uses Storage.set except [
+  game.apply,
+  listing.remove,
+  workbench.change,
+  workbench.undo_change,
+]
 
 var is_picking = false
 var is_helping = false
 
 view Page() {
-  <div class="page" on.keydown={keys.press(event)}>
+  <div class="page" on.keydown={if not address.is_workshop() { keys.press(event) }}>
     <Sprites/>
     <Masthead/>
     if game.is_link_broken {
@@ -35,32 +43,7 @@ view Page() {
         "That link isn't a rampage that can be played."
       </p>
     }
-    <main>
-      <section class="story" aria-label="The yard">
-        <hgroup>
-          <h2>{game.choice.title()}</h2>
-          <p>{game.choice.blurb()}</p>
-        </hgroup>
-        <div class="theater">
-          <div class="proscenium">
-            <Stage/>
-            if playhead.has_ended and game.current.is_won() { <Banner/> }
-          </div>
-          <Transport/>
-        </div>
-        <div class="narrator">
-          <Caption/>
-          <StrikeButton/>
-        </div>
-      </section>
-      <section class="history" aria-label="The history">
-        <Scoreboard/>
-        <div class="sheet">
-          <Timeline/>
-          <Footnote/>
-        </div>
-      </section>
-    </main>
+    if address.is_workshop() { <Workshop/> } else { <Game/> }
     if @is_picking { <Picker on.close={@is_picking = false}/> }
     if @is_helping { <Help on.close={@is_helping = false}/> }
     <toasts.ToastList class.hushed={game.are_toasts_hushed}/>
@@ -68,12 +51,45 @@ view Page() {
   </div>
 }
 
+view Game() {
+  <main>
+    <section class="story" aria-label="The yard">
+      <hgroup>
+        <h2>{game.choice.title()}</h2>
+        <p>{game.choice.blurb()}</p>
+      </hgroup>
+      <div class="theater">
+        <div class="proscenium">
+          <Stage
+            frames={game.current.frames}
+            old_frames={game.current.old_frames}
+            steps={game.steps}
+          />
+          if playhead.has_ended and game.current.is_won() { <Banner/> }
+        </div>
+        <Transport/>
+      </div>
+      <div class="narrator">
+        <Caption/>
+        <StrikeButton/>
+      </div>
+    </section>
+    <section class="history" aria-label="The history">
+      <Scoreboard/>
+      <div class="sheet">
+        <Timeline/>
+        <Footnote/>
+      </div>
+    </section>
+  </main>
+}
+
 view Masthead() {
   <header class="masthead">
     <Badge sprite="piglet-front"/>
     <h1>"Undo the Piglet"</h1>
     <p>"Strike out a few steps, so that the eggs stay whole and the piglet ends on the scale."</p>
-    <SoundButton/>
+    if not address.is_workshop() { <SoundButton/> }
     <button class="ghost" aria-label="How to play" on.click={@is_helping = true}>
       <Icon name={icons.circle_help}/>
       <span class="wide-only">"How to play"</span>

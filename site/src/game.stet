@@ -37,6 +37,7 @@ task follow_address {
   restart on router.url
 
   if router.arrival != :replaced { @is_link_broken = false }
+  if address.is_workshop() { return playhead.jump_to(0) }
 
   // Comparing the words first saves checking a homemade rampage twice.
   if address.name() != @choice.name() or address.typed_title() != @choice.typed_title() {

@@ -46,6 +46,10 @@ pub view Picker(on.close) {
         </button>
       }
     </div>
+    <div class="wild">
+      <p><b>"Homemade rampages"</b>" are your own, and those that friends have sent you."</p>
+      <button on.click={open(address.of_workshop())}><Icon name={icons.hammer}/>"Workshop"</button>
+    </div>
     <ol class="chapters homemade" aria-label="Homemade rampages" tabindex="-1">
       for item in listing.items key name_of(item.draft.design) {
         <li><HomemadeTile item={item} on.pick={open(address.of_draft(item.draft))}/></li>
@@ -90,7 +94,11 @@ view Tile(name: Str, heading: Str, yard: Yard, par: Int, ...button) {
   live start = Frame { yard }
   live scene = Scene { before: @start, after: @start, facing: :down, progress: 1.0 }
 
-  <button class="plain chapter" aria-current={name == game.choice.name()} ...>
+  <button
+    class="plain chapter"
+    aria-current={name == game.choice.name() and not address.is_workshop()}
+    ...
+  >
     <Miniature>
       <Ground scene={@scene}/>
       <Things scene={@scene}/>

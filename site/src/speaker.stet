@@ -1,6 +1,7 @@
 // Plays the farmyard's noises, once they've been switched on.
 import browser
 import icons { Icon }
+import ./address
 import ./game
 import ./noises { Noise, noise_at }
 import ./playhead
@@ -11,7 +12,7 @@ var is_on = false
 var audio: AudioContext? = none
 
 task follow_story {
-  run while @is_on
+  run while @is_on and not address.is_workshop()
   restart on playhead.moment, game.current.struck
 
   if noise_at(game.current.frames, playhead.moment) is some(noise) { play(noise) }

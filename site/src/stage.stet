@@ -1,22 +1,26 @@
 // The large picture of the yard.
 import ./figures { Ghost, Ground, Piglet, Things }
-import ./game
+import ./grid { Direction }
 import ./motion { Pose, Scene, pose_on, scene_at }
 import ./playhead
 import ./scenery { Scenery }
+import ./story { Frame }
 
-pub view Stage() {
-  live scene = scene_at(game.current.frames, game.steps, playhead.shown_time)
-  live old_scene = scene_at(game.current.old_frames, game.steps, playhead.shown_time)
+pub view Stage(frames: [Frame], old_frames: [Frame], steps: [Direction]) {
+  // A draft's story may end before the playhead.
+  live moment = min(playhead.moment, steps.size)
+  live time = min(playhead.shown_time, F64(steps.size))
+  live scene = scene_at(frames, steps, @time)
+  live old_scene = scene_at(old_frames, steps, @time)
 
   <svg class="stage" viewBox={scenery.view_box} role="img" aria-label="The farmyard">
     <Scenery/>
     <Ground scene={@scene}/>
-    <Trail poses={motion.trail(game.current.frames, @scene, playhead.moment)}/>
+    <Trail poses={motion.trail(frames, @scene, @moment)}/>
     <Things scene={@scene}/>
     <Ghost old_scene={@old_scene} scene={@scene}/>
     <Piglet scene={@scene}/>
-    <Crashes scene={@scene}/>
+    <Crashes frames={frames} moment={@moment} scene={@scene}/>
   </svg>
 }
 
@@ -38,10 +42,10 @@ view Trail(poses: [Pose]) {
 
 // Shouts over each nest in the step that smashes it. While the story plays, the shout stays for two
 // more steps, so that it can be read.
-view Crashes(scene: Scene) {
-  live since = max(playhead.moment - (if playhead.is_playing { 3 } else { 1 }), 0)
+view Crashes(frames: [Frame], moment: Int, scene: Scene) {
+  live since = max(moment - (if playhead.is_playing { 3 } else { 1 }), 0)
 
-  for i, nest in game.current.frames[@since].yard.nests key i {
+  for i, nest in frames[@since].yard.nests key i {
     if nest.is_whole and not scene.is_nest_whole(i) {
       <g transform={pose_on(nest.at).transform()}><text class="crash" y="-48">"Crack!"</text></g>
     }

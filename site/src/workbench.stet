@@ -1,0 +1,73 @@
+// The workshop's draft, which every tab shares, and this page's history of it.
+import storage
+import extra/undo
+import ./design { Design, Piece, Refusal, Spot }
+import ./draft { Draft }
+import ./playhead
+
+live saved =
+  storage.slot("piglet-draft", Draft { design: Design() }, on.outside_change: note_change())
+
+pub live draft = @saved.value
+pub live frames = @draft.design.frames()
+
+// Why the latest request came to nothing.
+pub var notice = ""
+
+pub fn tell(words: Str) { @notice = words }
+
+// Another tab's change is a step here too, so Undo never takes back more than one.
+var history = undo.History<Draft>.new(max_steps: Size.largest())
+var last_seen = @saved.value
+pub live can_undo = @history.can_undo()
+
+fn note_change() {
+  if @draft == @last_seen { return }
+  @history.record(replace(edit @last_seen, @draft))
+  @notice = ""
+}
+
+// A tab that's been frozen may not have heard what the others have saved.
+fn catch_up() {
+  @saved.read_again()
+  note_change()
+}
+
+// Returns false if the change is refused.
+pub fn change(make_change: pure fn(edit Draft) fails Refusal) -> Bool {
+  catch_up()
+  @saved.change(it => make_change(edit it)) catch refusal {
+    @notice = reason_for(refusal)
+    return false
+  }
+
+  @notice = ""
+  note_change()
+  true
+}
+
+table reason_for(refusal: Refusal) -> Str {
+  :on_the_scale   => "Nothing can replace the scale. Move it first."
+  :no_post        => "A gate needs a post beside it."
+  :too_many_geese => "There's room for four geese at most."
+  :too_many_steps => "There are thirty steps already."
+  :no_such_step   => "That step isn't there any more."
+}
+
+pub fn undo_change() {
+  catch_up()
+  var earlier = @draft
+  if not @history.undo(edit earlier) { return }
+  @last_seen = earlier
+  @saved.set(earlier)
+  @notice = ""
+}
+
+// Pieces go in the yard as it starts, so that's what is shown next.
+pub fn place(piece: Piece, spot: Spot) {
+  if change(it => it.design.place(piece, spot)) { playhead.jump_to(0) }
+}
+
+pub fn start_from(design: Design) {
+  if change(it => it = Draft { design }) { playhead.jump_to(0) }
+}

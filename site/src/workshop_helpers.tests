@@ -1,0 +1,34 @@
+// Shared by the workshop's page tests. Squares are (column, row) from (1, 1), as the page says
+// them.
+import test_tabs { BrowserTab, css }
+import ./page_helpers { open_game }
+
+pub fn open_workshop() -> BrowserTab { open_game("/?workshop") }
+
+pub fn square(column: Int, row: Int) -> Text { css("[aria-label^='Column {column}, row {row}:']") }
+
+pub fn put(tab: BrowserTab, piece: Str, column: Int, row: Int) {
+  tab.click(piece)
+  tab.click(square(column, row))
+}
+
+pub fn build_bucket_yard(tab: BrowserTab) {
+  put(tab, "Bucket", 5, 3)
+  for column in [6, 7] { put(tab, "Nest", column, 3) }
+}
+
+// All but the grass, in reading order, as in "Scale 4,3".
+pub fn layout(tab: BrowserTab) -> Text {
+  var found = List<Text>()
+  for row in 1..=5 {
+    for column in 1..=7 {
+      label = tab.attribute(square(column, row), "aria-label") else panic("it has no label")
+      piece = label.cut_text(": ").1 else panic("it names no piece")
+      if piece != "Grass" { found.push("{piece} {column},{row}") }
+    }
+  }
+
+  found.join(", ")
+}
+
+pub fn notice(tab: BrowserTab) -> Text { tab.texts(css(".remark .notice")).join("") }

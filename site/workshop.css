@@ -1,0 +1,36 @@
+.workshop .story hgroup { min-height: 0; }
+.workshop .proscenium { outline: none; }
+
+/* The buttons lie over the lawn, which is 700 by 500 in a picture of 768 by 646. */
+.squares {
+  position: absolute;
+  inset: calc(100% * 112 / 646) calc(100% * 34 / 768) calc(100% * 34 / 646);
+  display: grid;
+  grid-template: repeat(5, minmax(0, 1fr)) / repeat(7, minmax(0, 1fr));
+}
+
+.squares button { width: 100%; min-width: 0; height: 100%; min-height: 0; padding: 0; border-radius: 6px; background: none; touch-action: manipulation; }
+.squares button:focus-visible, .squares .waiting { outline: 3px solid #4a2f23; outline-offset: -3px; }
+.squares .offered { outline: 3px dashed #5b36bd; outline-offset: -3px; }
+@media (hover: hover) { .squares button:hover { background: #ffffff55; } }
+
+.outcome { display: flex; align-items: center; justify-content: space-between; gap: 0.5rem; }
+.outcome button { flex: none; }
+
+/* This keeps its height, so that nothing moves under a finger when its words change. */
+.remark { min-height: 2.4rem; font-size: 0.9rem; line-height: 1.25; }
+.remark p { margin: 0; }
+.remark .notice { color: var(--cut); font-weight: 700; }
+.post-question { display: flex; flex-wrap: wrap; align-items: center; gap: 0.25rem; }
+
+.bench { display: grid; grid-template-columns: minmax(0, 1fr); gap: 0.5rem; }
+.bench section { display: grid; grid-template-columns: minmax(0, 1fr); gap: 0.5rem; padding: 0.5rem 0.7rem 0.7rem; border: 1px solid var(--edge); border-radius: var(--radius); }
+.bench header { display: flex; align-items: center; gap: 0.6rem; }
+.bench h3 { margin: 0; font-size: 1.1rem; }
+.bench header p { flex: 1; margin: 0; font-size: 0.85rem; line-height: 1.2; color: var(--muted-foreground); }
+.bench button { touch-action: manipulation; }
+
+.pieces { display: grid; grid-template-columns: repeat(auto-fill, minmax(2.8rem, 1fr)); gap: 0.2rem; }
+.pieces .piece { display: grid; justify-items: center; align-content: start; gap: 0.15rem; padding: 0.2rem 0; border-radius: 8px; font-size: 0.72rem; line-height: 1.1; text-align: center; }
+.piece .sprite { width: 2.4rem; height: 2.4rem; border-radius: 7px; background: #b4d97f; }
+.pieces .piece[aria-pressed="true"] { background: var(--primary); color: var(--primary-foreground); }
