@@ -34,3 +34,17 @@
 .pieces .piece { display: grid; justify-items: center; align-content: start; gap: 0.15rem; padding: 0.2rem 0; border-radius: 8px; font-size: 0.72rem; line-height: 1.1; text-align: center; }
 .piece .sprite { width: 2.4rem; height: 2.4rem; border-radius: 7px; background: #b4d97f; }
 .pieces .piece[aria-pressed="true"] { background: var(--primary); color: var(--primary-foreground); }
+
+.step-tools { display: flex; flex-wrap: wrap; align-items: center; justify-content: space-between; gap: 0.4rem 0.9rem; font-size: 0.85rem; }
+.step-tools > button { min-width: 8.2rem; font-size: inherit; }
+.pad { display: flex; flex: 0 1 18.5rem; align-items: center; gap: 0.2rem; }
+.pad > span { flex: 1; font-weight: 600; line-height: 1.15; }
+.pad button { flex: none; }
+
+/* There's a place for every step from the start, so that recording one moves nothing. */
+.strip { display: grid; grid-template-columns: repeat(auto-fill, minmax(2.5rem, 1fr)); gap: 3px; margin: 0; padding: 0; list-style: none; }
+.strip li { height: 2rem; margin: 0; border-radius: 6px; background: color-mix(in srgb, var(--edge) 35%, transparent); }
+.strip button { display: flex; align-items: center; justify-content: center; gap: 0.1rem; width: 100%; height: 100%; min-height: 0; padding: 0; border-radius: 6px; font-size: 0.8rem; }
+.strip button:not(.smash) { background: var(--leaf); color: inherit; box-shadow: inset 0 0 0 1px var(--edge); }
+.strip svg { width: 0.85rem; height: 0.85rem; }
+.strip [aria-current="true"] { outline: 2px solid var(--foreground); font-weight: 700; }

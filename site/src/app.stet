@@ -35,7 +35,12 @@ var is_picking = false
 var is_helping = false
 
 view Page() {
-  <div class="page" on.keydown={if not address.is_workshop() { keys.press(event) }}>
+  <div
+    class="page"
+    on.keydown={
+      if address.is_workshop() { keys.press_in_workshop(event) } else { keys.press(event) }
+    }
+  >
     <Sprites/>
     <Masthead/>
     if game.is_link_broken {

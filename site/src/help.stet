@@ -2,6 +2,7 @@
 import icons { Icon }
 import widgets/dialog
 import widgets/shortcuts
+import ./address
 import ./keys
 import ./scoreboard { Badge }
 
@@ -39,7 +40,11 @@ pub view Help(on.close) {
     </ul>
     <section class="wide-only">
       <h3>"Keys"</h3>
-      <shortcuts.Sheet commands={keys.commands}/>
+      if address.is_workshop() {
+        <shortcuts.Sheet commands={keys.workshop_commands}/>
+      } else {
+        <shortcuts.Sheet commands={keys.commands}/>
+      }
     </section>
   </dialog.Dialog>
 }

@@ -1,8 +1,10 @@
 // The keyboard's shortcuts.
 import widgets/shortcuts { Command }
 import ./game
+import ./grid { Direction }
 import ./playhead
 import ./story { step_count }
+import ./workbench
 
 pub type Action = play | back | forward | start | end | strike | restore_last | hint
 
@@ -35,4 +37,16 @@ pub fn press(event: KeyEvent) {
     :restore_last => if game.current.struck.last() is some(step) { game.toggle(step) }
     :hint => game.ask_for_hint()
   }
+}
+
+pub const workshop_commands: List<Command<Direction>> = [
+  Command { id: :left, label: "Record a step left", keys: "left" },
+  Command { id: :up, label: "Record a step up", keys: "up" },
+  Command { id: :down, label: "Record a step down", keys: "down" },
+  Command { id: :right, label: "Record a step right", keys: "right" },
+]
+
+pub fn press_in_workshop(event: KeyEvent) {
+  direction = @listener.press(event, workshop_commands) else return
+  if not event.repeat { workbench.record_step(direction) }
 }

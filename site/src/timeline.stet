@@ -58,7 +58,7 @@ view StepCard(step: Int) {
   </li>
 }
 
-view Arrow(direction: Direction) {
+pub view Arrow(direction: Direction) {
   <span class="arrow {direction.name}"><Icon name={icons.arrow_right}/></span>
 }
 

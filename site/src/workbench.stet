@@ -3,6 +3,7 @@ import storage
 import extra/undo
 import ./design { Design, Piece, Refusal, Spot }
 import ./draft { Draft }
+import ./grid { Direction }
 import ./playhead
 
 live saved =
@@ -10,6 +11,9 @@ live saved =
 
 pub live draft = @saved.value
 pub live frames = @draft.design.frames()
+
+// The moment that's showing, whose step is the one to change.
+pub live moment = min(playhead.moment, @draft.design.steps.size)
 
 // Why the latest request came to nothing.
 pub var notice = ""
@@ -70,4 +74,31 @@ pub fn place(piece: Piece, spot: Spot) {
 
 pub fn start_from(design: Design) {
   if change(it => it = Draft { design }) { playhead.jump_to(0) }
+}
+
+pub fn record_step(direction: Direction) {
+  if change(it => it.design.insert_step(it.design.steps.size + 1, direction)) {
+    playhead.watch(@draft.design.steps.size)
+  }
+}
+
+pub fn insert_step(number: Int, direction: Direction) {
+  if change(it => it.design.insert_step(number, direction)) { playhead.watch(number) }
+}
+
+pub fn change_step(number: Int, direction: Direction) {
+  if change(it => it.design.change_step(number, direction)) { playhead.watch(number) }
+}
+
+pub fn remove_step(number: Int) {
+  if change(it => it.design.remove_step(number)) {
+    playhead.jump_to(min(number, @draft.design.steps.size))
+  }
+}
+
+// A refusal is about what was showing, so it makes way for the next moment's words.
+task drop_notice {
+  restart on playhead.moment
+
+  @notice = ""
 }

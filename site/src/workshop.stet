@@ -2,6 +2,8 @@
 import icons { Icon }
 import ./board { Board, Palette, PostQuestion }
 import ./design { Design }
+import ./narration
+import ./recorder { Recorder }
 import ./workbench
 
 pub view Workshop() {
@@ -20,7 +22,16 @@ pub view Workshop() {
         </div>
         <div class="remark">
           <p class="notice" role="status">{workbench.notice}</p>
-          if board.waiting_gate is some(gate) { <PostQuestion gate={gate}/> }
+          if board.waiting_gate is some(gate) {
+            <PostQuestion gate={gate}/>
+          } else if workbench.notice.is_empty() {
+            <p class="moment-words">
+              if workbench.moment > 0 { <b>"Step {workbench.moment}. "</b> }
+              {narration.describe_moment(
+                workbench.frames, workbench.draft.design.steps, workbench.moment,
+              )}
+            </p>
+          }
         </div>
       </div>
     </section>
@@ -34,6 +45,13 @@ pub view Workshop() {
           </button>
         </header>
         <Palette/>
+      </section>
+      <section aria-label="Record the steps">
+        <header>
+          <h3>"Steps"</h3>
+          <p>"The arrow keys record too. Pick a step to see it or change it."</p>
+        </header>
+        <Recorder/>
       </section>
     </div>
   </main>

@@ -1,6 +1,8 @@
 // Shared by the workshop's page tests. Squares are (column, row) from (1, 1), as the page says
 // them.
 import test_tabs { BrowserTab, css }
+import ./grid { Direction }
+import ./helpers { steps_from }
 import ./page_helpers { open_game }
 
 pub fn open_workshop() -> BrowserTab { open_game("/?workshop") }
@@ -32,3 +34,21 @@ pub fn layout(tab: BrowserTab) -> Text {
 }
 
 pub fn notice(tab: BrowserTab) -> Text { tab.texts(css(".remark .notice")).join("") }
+
+// Records steps such as "UDL" by the arrow keys.
+pub fn record(tab: BrowserTab, letters: Str) {
+  for step in steps_from(letters) { tab.press(step.name) }
+}
+
+// The steps as their arrows are drawn.
+pub fn drawn_steps(tab: BrowserTab) -> Text {
+  var letters = ""
+  for number in 1..=tab.count(css(".strip .arrow")) {
+    for step in Direction.all {
+      arrow = css("[aria-label='Watch step {number}'] .arrow.{step.name}")
+      if tab.count(arrow) == 1 { letters.push_char(step.letter) }
+    }
+  }
+
+  letters
+}
