@@ -15,6 +15,7 @@
 @media (hover: hover) { .squares button:hover { background: #ffffff55; } }
 
 .outcome { display: flex; align-items: center; justify-content: space-between; gap: 0.5rem; }
+.verdict { margin: 0; font: 700 1.15rem/1.1 var(--font-heading); }
 .outcome button { flex: none; }
 
 /* This keeps its height, so that nothing moves under a finger when its words change. */
@@ -48,3 +49,9 @@
 .strip button:not(.smash) { background: var(--leaf); color: inherit; box-shadow: inset 0 0 0 1px var(--edge); }
 .strip svg { width: 0.85rem; height: 0.85rem; }
 .strip [aria-current="true"] { outline: 2px solid var(--foreground); font-weight: 700; }
+
+.sharing { display: flex; flex-wrap: wrap; align-items: center; gap: 0 0.5rem; }
+.sharing label { display: flex; flex: 1 1 15rem; align-items: center; gap: 0.6rem; min-width: 0; }
+.sharing label, .sharing button { margin-top: 0.3rem; }
+.sharing label input { flex: 1; min-width: 0; }
+.copying, .link-to-copy { flex-basis: 100%; min-width: 0; margin: 0; font-size: 0.85rem; }

@@ -1,7 +1,8 @@
 // The page's addresses, which say what's open, so that it can be shared and Back works.
+import browser
 import router
 import ./choice { Choice }
-import ./draft { Draft, name_with }
+import ./draft { Draft, is_untitled, name_with }
 import ./spelling { spell_steps, spell_yard }
 
 pub fn of_workshop() -> Href { "?workshop" }
@@ -18,9 +19,11 @@ pub fn of_choice(choice: Choice) -> Href {
 // The title comes last, so a link that has lost its end loses that first.
 pub fn of_draft(draft: Draft) -> Href {
   (yard, steps) = (spell_yard(draft.design), spell_steps(draft.design))
-  if draft.title.is_empty() { return "?yard={yard}&steps={steps}" }
+  if is_untitled(draft.title) { return "?yard={yard}&steps={steps}" }
   "?yard={yard}&steps={steps}&title={draft.title}"
 }
+
+pub fn in_full(query: Href) -> Text { "{window.origin}{router.url.cut('?').0}{query}" }
 
 // Either part is enough, so that a link is still known for one when the other is damaged.
 pub fn is_homemade() -> Bool {

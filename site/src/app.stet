@@ -27,7 +27,9 @@ const config = site.Config { base: "./" }
 claim never uses Storage.set except [
   game.apply,
   listing.remove,
+  listing.note_use,
   workbench.change,
+  workbench.retitle,
   workbench.undo_change,
 ]
 

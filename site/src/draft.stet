@@ -11,8 +11,10 @@ pub data Draft { design: Design, title: Title = "" }
 
 pub Draft is Json
 
+pub fn is_untitled(title: Str) -> Bool { unicode.trim(title).is_empty() }
+
 pub fn shown_title(title: Str) -> Text {
-  if unicode.trim(title).is_empty() { "Homemade Rampage" } else { title }
+  if is_untitled(title) { "Homemade Rampage" } else { title }
 }
 
 // The name that a design's strikes and score are saved under. The title is no part of it.

@@ -69,3 +69,15 @@ pub fn Verdict.words(self) -> Text {
       "Par {made.rampage.par()}, with {count.with_noun("repair", "repairs")}."
   }
 }
+
+// A verdict that's kept with its design, since the draft may change while it's being worked out.
+pub type Judged { design: Design, verdict: Verdict }
+  claim @verdict == Verdict.on(@design)
+
+pub fn Judged.new(design: Design) -> Judged { Judged { design, verdict: Verdict.on(design) } }
+
+pub fn Judged.verdict_on(self, design: Design) -> Verdict? {
+  claim result == if design == @design { some(Verdict.on(design)) } else { none }
+
+  if design == @design { @verdict } else { none }
+}

@@ -2,7 +2,7 @@
 import storage
 import extra/undo
 import ./design { Design, Piece, Refusal, Spot }
-import ./draft { Draft }
+import ./draft { Draft, Title, longest_title }
 import ./grid { Direction }
 import ./playhead
 
@@ -25,8 +25,12 @@ var history = undo.History<Draft>.new(max_steps: Size.largest())
 var last_seen = @saved.value
 pub live can_undo = @history.can_undo()
 
+// The keystrokes of one visit to the title's field are one step.
+var is_typing = false
+
 fn note_change() {
   if @draft == @last_seen { return }
+  @is_typing = false
   @history.record(replace(edit @last_seen, @draft))
   @notice = ""
 }
@@ -62,10 +66,23 @@ pub fn undo_change() {
   catch_up()
   var earlier = @draft
   if not @history.undo(edit earlier) { return }
+  @is_typing = false
   @last_seen = earlier
   @saved.set(earlier)
   @notice = ""
 }
+
+pub fn retitle(typed: Str) {
+  title = Title.of(typed) else return tell("A title has up to {longest_title} characters.")
+  catch_up()
+  if not @is_typing { @history.record(@draft) }
+  @saved.change(it => it.title = copy title)
+  @last_seen = @draft
+  @is_typing = true
+  @notice = ""
+}
+
+pub fn end_typing() { @is_typing = false }
 
 // Pieces go in the yard as it starts, so that's what is shown next.
 pub fn place(piece: Piece, spot: Spot) {

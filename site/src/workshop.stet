@@ -4,6 +4,7 @@ import ./board { Board, Palette, PostQuestion }
 import ./design { Design }
 import ./narration
 import ./recorder { Recorder }
+import ./sharing { Sharing }
 import ./workbench
 
 pub view Workshop() {
@@ -16,6 +17,9 @@ pub view Workshop() {
       <div class="theater">
         <Board/>
         <div class="outcome">
+          <p class="verdict" class.success={sharing.verdict is some(:playable(_, _))} role="status">
+            if sharing.verdict is some(verdict) { {verdict.words()} } else { "Checking…" }
+          </p>
           <button disabled={not workbench.can_undo} on.click={workbench.undo_change()}>
             <Icon name={icons.undo_2}/>"Undo"
           </button>
@@ -53,6 +57,7 @@ pub view Workshop() {
         </header>
         <Recorder/>
       </section>
+      <section aria-label="Play it and share it"><Sharing/></section>
     </div>
   </main>
 }

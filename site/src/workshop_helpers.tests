@@ -1,6 +1,6 @@
 // Shared by the workshop's page tests. Squares are (column, row) from (1, 1), as the page says
 // them.
-import test_tabs { BrowserTab, css }
+import test_tabs { BrowserTab, css, wait }
 import ./grid { Direction }
 import ./helpers { steps_from }
 import ./page_helpers { open_game }
@@ -51,4 +51,24 @@ pub fn drawn_steps(tab: BrowserTab) -> Text {
   }
 
   letters
+}
+
+pub fn verdict_in(tab: BrowserTab) -> Text {
+  wait(100ms)
+  tab.texts(css(".verdict")).join("")
+}
+
+// Makes the draft that `good_link` holds.
+pub fn make_good_draft(tab: BrowserTab) {
+  build_bucket_yard(tab)
+  record(tab, "UD".repeat(14) + "RL")
+  expect verdict_in(tab) == "Par 2, with 1 repair."
+}
+
+// Presses "Copy link", and gives the path and query of what's copied.
+pub fn copied_link(tab: BrowserTab) -> Text {
+  tab.click("Copy link")
+  link = tab.copied() else panic("nothing was copied")
+  host_and_path = link.strip_prefix("https://") else panic("it isn't a whole link")
+  "/{host_and_path.cut('/').1 else panic("it has no path")}"
 }
