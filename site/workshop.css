@@ -1,3 +1,5 @@
+.copy-to-workshop { justify-self: end; }
+
 .workshop .story hgroup { min-height: 0; }
 .workshop .proscenium { outline: none; }
 

@@ -19,7 +19,7 @@ import ./sprites { Sprites }
 import ./stage { Stage }
 import ./timeline { Timeline }
 import ./workbench
-import ./workshop { Workshop }
+import ./workshop { CopyButton, Workshop }
 
 const config = site.Config { base: "./" }
 
@@ -87,6 +87,7 @@ view Game() {
         <Timeline/>
         <Footnote/>
       </div>
+      <CopyButton/>
     </section>
   </main>
 }

@@ -1,7 +1,10 @@
 // The workshop's layout. workbench.stet has its draft.
 import icons { Icon }
+import router
+import ./address
 import ./board { Board, Palette, PostQuestion }
 import ./design { Design }
+import ./game
 import ./narration
 import ./recorder { Recorder }
 import ./sharing { Sharing }
@@ -60,4 +63,17 @@ pub view Workshop() {
       <section aria-label="Play it and share it"><Sharing/></section>
     </div>
   </main>
+}
+
+// This goes with the rampage that's being played.
+pub view CopyButton() {
+  <button
+    class="ghost copy-to-workshop"
+    on.click={
+      workbench.start_from(Design.copy_of(game.current.rampage.recording))
+      router.push(address.of_workshop())
+    }
+  >
+    <Icon name={icons.hammer}/>"Copy to the workshop"
+  </button>
 }
