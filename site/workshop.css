@@ -57,3 +57,6 @@
 .sharing label, .sharing button { margin-top: 0.3rem; }
 .sharing label input { flex: 1; min-width: 0; }
 .copying, .link-to-copy { flex-basis: 100%; min-width: 0; margin: 0; font-size: 0.85rem; }
+
+.inventing { display: flex; align-items: center; gap: 0.4rem; }
+.inventing select { width: auto; }

@@ -1,6 +1,6 @@
 // Which designs can be played, and the verdict that tells their maker so.
 import ./design { Design }
-import ./inventor { spare_strikes }
+import ./inventor { Par, invent, invent_plain, spare_strikes }
 import ./rampage { Rampage }
 import ./solver
 import ./story { Recording, repairs, step_count }
@@ -80,4 +80,33 @@ pub fn Judged.verdict_on(self, design: Design) -> Verdict? {
   claim result == if design == @design { some(Verdict.on(design)) } else { none }
 
   if design == @design { @verdict } else { none }
+}
+
+const lively_rounds = 8
+
+// One short round of the search for new steps in a design's yard. The first few look for a lively
+// story, and the rest settle for any.
+pub fn reinvented(design: Design, par: Par, seed: Int, round: Int) -> Design? {
+  claim if result is some(found) {
+    found.pieces == design.pieces
+      and found.steps != design.steps
+      and found.steps.size == 30
+      and (any strikes: List<Int> {
+        strikes.size == par and repairs(recording_of(found), strikes)
+      })
+      and every strikes: List<Int> {
+        if repairs(recording_of(found), strikes) { strikes.size >= par }
+      }
+  }
+
+  start = design.yard()
+  rampage = try if round < lively_rounds {
+    invent(start, par, seed, 250)
+  } else {
+    invent_plain(start, par, seed, 50)
+  }
+
+  found = try Design.of(design.pieces, rampage.recording.steps)
+  is_right = rampage.recording.start == found.yard() and rampage.par() == par
+  if is_right and found.steps != design.steps { found } else { none }
 }

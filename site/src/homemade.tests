@@ -32,3 +32,29 @@ test "a piglet that's off the scale needs a repair, even if it breaks no eggs" {
   expect words_on(design_from(["e", ".", ". . . S"], "UD".repeat(14) + "RR"))
     == "Par 2, with 1 repair."
 }
+
+fn invented_in(design: Design, par: Par) -> Design? {
+  for round in 0..40 {
+    if reinvented(design, par, round, round) is some(found) { return found }
+  }
+
+  none
+}
+
+test "steps of any par are soon invented, in yards that are bare, cramped or safe for eggs" {
+  set_time_limit(2m)
+  corner: List<Str> = each(
+    ["e", ".", ". . . S"],
+    [".", ".", ". . . S b e e"],
+    ["e T", "T", ". . . S"],
+    ["S e", "e"],
+    ["S . T e", "T T"],
+    ["S . . . . . e", "T T T T T T T"],
+    ["v . . . . . v", ". b H e", ". . . S = +", ". e", "> . . . . . <"],
+  )
+
+  for par in 1..=4 {
+    found = invented_in(design_from(corner, ""), par) else panic("nothing was invented")
+    expect words_on(found).starts_with("Par {par},")
+  }
+}

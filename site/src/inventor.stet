@@ -24,6 +24,33 @@ pub fn invent(start: Yard, par: Par, seed: Int, tries: Int) -> Rampage? {
     if not frames[step_count].yard.is_piglet_home() { drafts.push((liveliness(frames), recording)) }
   }
 
+  liveliest_without_shortcut(drafts, par)
+}
+
+// Like `invent`, but its wrong steps needn't smash anything, so it suits yards that have few eggs
+// or little room.
+pub fn invent_plain(start: Yard, par: Par, seed: Int, tries: Int) -> Rampage? {
+  var dice = random.new(seed), drafts = List<(Int, Recording)>()
+  for _ in 0..tries {
+    var steps = harmless_walk(start, step_count - par, edit dice) else continue
+
+    // Wrong steps that come late, and all go one way, are the least likely to cancel out.
+    earliest = if dice.chance(0.25) { steps.size } else { dice.below(steps.size) }
+    var way = Direction.all[dice.below(4)]
+    for _ in 0..par {
+      steps.insert(dice.between(earliest, steps.size), way)
+      if dice.chance(0.25) { way = Direction.all[dice.below(4)] }
+    }
+
+    recording = Recording { start: copy start, steps }
+    frames = recording.replay([])
+    if not frames[step_count].yard.is_repaired() { drafts.push((liveliness(frames), recording)) }
+  }
+
+  liveliest_without_shortcut(drafts, par)
+}
+
+fn liveliest_without_shortcut(take drafts: List<(Int, Recording)>, par: Par) -> Rampage? {
   drafts.sort_by(((score, _)) => -score)
   for (_, recording) in take drafts {
     has_shortcut = solver.fewest_more(recording, [], par - 1) is not none

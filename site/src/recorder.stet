@@ -1,5 +1,6 @@
 // The workshop's controls for recording steps, and for going back over them.
 import ./grid { Direction }
+import ./inventing { Inventing }
 import ./narration
 import ./playhead
 import ./story { step_count }
@@ -15,6 +16,7 @@ pub view Recorder() {
 
   <div class="step-tools">
     <Pad label="Record" is_enabled={true} on.pick={workbench.record_step(value)}/>
+    <Inventing/>
   </div>
   <ol class="strip" aria-label="Steps">
     for moment in 0..=step_count {

@@ -119,3 +119,8 @@ task drop_notice {
 
   @notice = ""
 }
+
+// Does nothing if another tab has changed the design since it was `before`.
+pub fn replace_design(before: Design, after: Design) {
+  if change(it => if it.design == before { it.design = copy after }) { playhead.play_from(1) }
+}

@@ -15,7 +15,7 @@ pub view Workshop() {
     <section class="story" aria-label="The yard">
       <hgroup>
         <h2>"Workshop"</h2>
-        <p>"Lay out a yard, and record thirty steps that go wrong."</p>
+        <p class="wide-only">"Lay out a yard, and record thirty steps that go wrong."</p>
       </hgroup>
       <div class="theater">
         <Board/>
