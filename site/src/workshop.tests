@@ -1,6 +1,6 @@
-import test_tabs { css }
-import ./page_helpers { good_link, moments_with, open_game, route }
-import ./workshop_helpers { drawn_steps, layout, open_workshop, put, record, verdict_in }
+import test_tabs { BrowserTab, css, open_blank_tab }
+import ./page_helpers { good_link, is_in_sight, moments_with, open_game, route }
+import ./workshop_helpers { drawn_steps, layout, open_workshop, put, record, square, verdict_in }
 
 with test_tabs
 
@@ -45,4 +45,133 @@ test "Undo brings back the draft that a copy replaced" {
   expect layout(tab) == "Tree 1,1, Scale 4,3"
     and drawn_steps(tab) == "LR"
     and tab.value("Title") == "Ham"
+}
+
+fn is_yard_in_sight(tab: BrowserTab, height: Int) -> Bool {
+  yard = tab.bounding_box(css(".squares"))
+  yard.y >= 0.0 and yard.y + yard.height <= F64(height)
+}
+
+test "on a phone, the yard is in sight while a piece is placed and while a step is recorded" {
+  set_time_limit(2m)
+  (width, height) = each((390, 700), (320, 568))
+  tab = open_blank_tab()
+  tab.add_touch_screen()
+  tab.resize(width, height)
+  tab.visit("/?workshop")
+  tab.set_frame_rate(5)
+  for target in [
+    Text("Goose left"),
+    square(1, 1),
+    "Post",
+    square(5, 2),
+    square(5, 4),
+    "Gate",
+    square(5, 3),
+    "Below",
+    "Record up",
+    "Record right",
+    "Watch step 1",
+    "Change step 1 to left",
+    "Remove step 1",
+    "Title",
+  ] {
+    tab.tap(target)
+    expect is_yard_in_sight(tab, height)
+  }
+
+  expect layout(tab) == "Goose left 1,1, Post 5,2, Scale 4,3, Gate 5,3, Post 5,4"
+  expect drawn_steps(tab) == "R"
+}
+
+// Goes to a control by Tab or Shift+Tab, and each one on the way has to be in sight.
+fn reach(tab: BrowserTab, target: Str, key: Str = "tab", width: Int = 1366, height: Int = 650) {
+  while not tab.is_focused(target) {
+    tab.press(key)
+    expect tab.count(css(".theater :focus")) == 1 or is_in_sight(tab, css(":focus"), width, height)
+  }
+}
+
+fn use_keys(tab: BrowserTab, keys: Str) {
+  for key in keys.split(' ') { tab.press(key) }
+}
+
+test "on a small laptop, a rampage is made and won by the keyboard alone" {
+  set_time_limit(2m)
+  tab = open_game()
+  tab.resize(1366, 650)
+  tab.press_in("Rampages", "enter")
+  while not tab.is_focused("Workshop") { tab.press("tab") }
+  tab.press("enter")
+  reach(tab, square(4, 3))
+  use_keys(tab, "right right enter right enter")
+  reach(tab, "Bucket")
+  tab.press("enter")
+  reach(tab, square(7, 3), "shift+tab")
+  use_keys(tab, "left left enter tab")
+  record(tab, "UD".repeat(15))
+  expect verdict_in(tab) == "Nothing to repair."
+  reach(tab, "Moment")
+  reach(tab, "Change step 30 to left")
+  use_keys(tab, "enter shift+tab left")
+  reach(tab, "Change step 29 to right")
+  tab.press("enter")
+  expect verdict_in(tab) == "Par 2, with 1 repair." and is_yard_in_sight(tab, 650)
+  reach(tab, "Play it")
+  use_keys(tab, "enter end x left x end")
+  expect tab.address() == good_link() and tab.count(css(".banner .gold")) == 1
+}
+
+test "in a small window, each of the workshop's controls is in sight when the keyboard reaches it" {
+  set_time_limit(2m)
+  (width, height) = each((320, 568), (800, 390))
+  tab = open_game()
+  tab.click("Copy to the workshop")
+  tab.resize(width, height)
+  tab.type("Moment", "30")
+  expect verdict_in(tab) == "Par 1, with 4 repairs."
+  tab.focus("Clear")
+  reach(tab, "Copy link", "tab", width, height)
+  reach(tab, "Clear", "shift+tab", width, height)
+}
+
+test "at any size of window, the workshop fits, and its buttons lie on their squares" {
+  set_time_limit(2m)
+  tab = open_game()
+  tab.click("Copy to the workshop")
+  for (column, row) in [(6, 2), (5, 3), (7, 3), (6, 4)] { put(tab, "Post", column, row) }
+  put(tab, "Gate", 6, 3)
+  var misfits = List<Text>()
+  for width in [320, 620, 621, 801, 1101] {
+    for height in [320, 501, 900] {
+      tab.resize(width, height)
+      if tab.overflows_horizontally(css("html, .theater, .bench section, .strip li")) {
+        misfits.push("{width}x{height}")
+      }
+
+      lawn = tab.bounding_box(css(".stage [fill='url(#lawn)']"))
+      squares = tab.bounding_box(css(".squares"))
+      gap = (lawn.x - squares.x).abs()
+        + (lawn.y - squares.y).abs()
+        + (lawn.width - squares.width).abs()
+        + (lawn.height - squares.height).abs()
+      if gap > 2.0 or squares.width < 7.0 * 24.0 { misfits.push("squares at {width}x{height}") }
+    }
+  }
+
+  expect misfits.join(", ") == ""
+}
+
+test "the widest title fits a phone, in the game and in the list" {
+  tab = open_game(good_link() + "&title=" + "W".repeat(40))
+  tab.resize(320, 568)
+  for label in ["Strike step 1", "Rampages"] { tab.click(label) }
+  expect not tab.overflows_horizontally(css("html, dialog, .homemade b"))
+}
+
+test "clicking about at random never breaks the workshop" {
+  set_time_limit(2m)
+  tab = open_game("/?rampage=12")
+  tab.click("Copy to the workshop")
+  tab.run_random_steps(80)
 }
