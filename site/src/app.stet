@@ -14,6 +14,7 @@ import ./picker { Picker }
 import ./playhead
 import ./rosette { Banner }
 import ./scoreboard { Badge, Scoreboard }
+import ./sharing
 import ./speaker { SoundButton }
 import ./sprites { Sprites }
 import ./stage { Stage }
@@ -27,10 +28,18 @@ const config = site.Config { base: "./" }
 claim never uses Storage.set except [
   game.apply,
   listing.remove,
-  listing.note_use,
+  sharing.use_draft,
   workbench.change,
   workbench.retitle,
   workbench.undo_change,
+]
+
+// Strikes and scores are saved only by the game's own controls, and by nothing in the workshop.
+claim never uses game.apply except [
+  keys.press,
+  timeline.StepCard,
+  controls.StrikeButton,
+  footnote.Footnote,
 ]
 
 var is_picking = false

@@ -39,7 +39,7 @@ pub fn Choice.named(name: Str, title: Str = "") -> Choice? {
 }
 
 // An address leads back to the choice that it was made for, so no two rampages share a name.
-pub proof fn a_name_reads_back(choice: Choice) {
+pub proof fn a_name_reads_back(choice: Choice, any_title: Str) {
   require if choice is :chapter(index) { 0 <= index < chapters.size }
   claim match choice {
     :homemade(made, title) => Choice.named(choice.name(), title) is some(:homemade(again, shown))
@@ -47,8 +47,15 @@ pub proof fn a_name_reads_back(choice: Choice) {
       and again.rampage.recording == made.rampage.recording
       and again.rampage.allowance == made.rampage.allowance
       and shown == title
-    else => Choice.named(choice.name()) == some(choice)
+    else => Choice.named(choice.name(), any_title) == some(choice)
   }
+}
+
+// Homemade rampages share their strikes and score just when they have the same yard and steps, and
+// never with a chapter or a wild rampage.
+pub proof fn a_homemade_name_is_its_own(made: Homemade, title: Title, other: Choice) {
+  spec is_same = other is :homemade(twin, _) and twin.design == made.design
+  claim (Choice.homemade(made, title).name() == other.name()) == is_same
 }
 
 // The title that a maker typed, which has to be kept beside the name.

@@ -47,6 +47,8 @@ pub const workshop_commands: List<Command<Direction>> = [
 ]
 
 pub fn press_in_workshop(event: KeyEvent) {
+  claim never uses Storage.set except [workbench.change]
+
   direction = @listener.press(event, workshop_commands) else return
   if not event.repeat { workbench.record_step(direction) }
 }

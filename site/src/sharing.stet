@@ -35,10 +35,15 @@ live playable: Choice? = if @verdict is some(:playable(made, _)) {
   none
 }
 
-fn play() {
-  choice = @playable else return
+// Playing the draft or copying its link lists it.
+fn use_draft() -> Choice? {
+  choice = try @playable
   listing.note_use(choice)
-  game.go_to(choice)
+  choice
+}
+
+fn play() {
+  if use_draft() is some(choice) { game.go_to(choice) }
 }
 
 data Copying { draft: Draft, link: Text, is_copied: Bool }
@@ -49,8 +54,7 @@ pub view Sharing() {
   action copy_link() {
     skip if running
 
-    choice = @playable else return
-    listing.note_use(choice)
+    choice = use_draft() else return
     (shared, link) = (copy workbench.draft, address.in_full(address.of_choice(choice)))
     is_copied = await Clipboard.write(link)
     @latest = Copying { draft: shared, link, is_copied }
