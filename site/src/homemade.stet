@@ -41,9 +41,8 @@ pub fn Homemade.of(design: Design) -> Homemade fails Flaw {
   if design.steps.size < step_count { fail Flaw.steps_to_go(step_count - design.steps.size) }
   recording = Recording { start: design.yard(), steps: design.steps }
   if recording.is_repaired_by([]) { fail Flaw.nothing_to_repair }
-  repair = solver.fewest_more(recording, [], highest_par) else fail Flaw.no_repair
-  rampage = Rampage.checked(recording, repair.size + spare_strikes) else fail Flaw.no_repair
-  Homemade { design, rampage }
+  rampage = Rampage.checked(recording, highest_par) else fail Flaw.no_repair
+  Homemade { design, rampage: rampage.with_spare(spare_strikes) }
 }
 
 pub type Verdict = flawed(Flaw) | playable(made: Homemade, repair_count: Int)

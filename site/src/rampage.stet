@@ -46,3 +46,10 @@ pub fn Rampage.par(self) -> Int {
 
   @repair.size
 }
+
+// The same rampage, with an allowance of this many strikes over its par.
+pub fn Rampage.with_spare(take self, spare: Int) -> Rampage {
+  require spare >= 0
+
+  Rampage { ..self, allowance: @repair.size + spare }
+}
