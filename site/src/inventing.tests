@@ -66,3 +66,12 @@ test "a change in any tab, or leaving the workshop, stops the search" {
   expect drawn_steps(other) == (if interruption == "leaving" { "" } else { "L" })
     and notice(tab) == ""
 }
+
+test "a refusal just after inventing stays to be read" {
+  tab = open_workshop()
+  build_bucket_yard(tab)
+  invent_steps(tab, 1)
+  tab.click("Record up")
+  wait(2s)
+  expect notice(tab) == "There are thirty steps already."
+}

@@ -122,5 +122,5 @@ task drop_notice {
 
 // Does nothing if another tab has changed the design since it was `before`.
 pub fn replace_design(before: Design, after: Design) {
-  if change(it => if it.design == before { it.design = copy after }) { playhead.play_from(1) }
+  if change(it => if it.design == before { it.design = copy after }) { playhead.jump_to(after.steps.size) }
 }
