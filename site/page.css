@@ -9,7 +9,7 @@ button:not(.primary, .ghost, .plain, :disabled):hover { border-color: var(--prim
 .masthead h1 { margin: 0; font-size: 1.7rem; white-space: nowrap; }
 .masthead p { flex: 1; margin: 0.3rem 0.5rem 0; color: var(--muted-foreground); }
 
-.broken-link { margin: 0 0 0.6rem; }
+.broken-link { margin: 0 0 0.6rem; border: 2px solid var(--gold); font-weight: 600; }
 
 /* The yard's column is narrow enough for its picture and controls to fit the window's height. */
 main {

@@ -16,10 +16,7 @@ import ./story { Frame }
 import ./yard { Yard }
 
 pub view Picker(on.close) {
-  fn pick(choice: Choice) {
-    game.go_to(choice)
-    on.close()
-  }
+  fn pick(choice: Choice) { open(address.of_choice(choice)) }
 
   fn open(to: Href) {
     router.push(to)
