@@ -79,7 +79,15 @@ return, except that a turn is also proved to end without a panic.
 | The name in a rampage's address reads back as that rampage's, so no two share one. | choice.stet |
 | A rampage's name always opens that rampage, whatever was played last. The strikes and the best score under a name are judged on that name's own rampage. | choice.stet, progress.stet |
 | Every strike or restore puts its rampage in hand, and a refused one changes nothing. With no rampage named, the one in hand opens unless its strikes repair it. Otherwise the first chapter with no best score opens, or else chapter 1. Saved strikes that break the rules are only tested here. | progress.stet |
-| Only the function that strikes and restores can save anything, so opening a rampage doesn't. The compiler checks this one. | app.stet |
+| **Every homemade rampage, from the workshop or any address, has a checked repair.** Its par is the fewest strikes that will do, which is 4 at most, and it has one to spare. A design is turned away only for one of the verdict's four reasons, and the reason given is the first that applies. | homemade.stet |
+| **The letters in a link read back as exactly the yard and steps that were made,** and so as the same recording and allowance. Putting them in the address and taking them out is only tested. | spelling.stet, draft.stet, choice.stet |
+| Two homemade rampages have one name, and so one set of strikes and one score, just when their yards and steps are the same. None has a chapter's name or a wild one's. | choice.stet |
+| A draft has one scale, four geese at most, a post for each gate and thirty steps at most. A piece is refused only for those rules, and then nothing changes. Otherwise it changes just its square, the scale's old one and a replaced post's gates. Editing a step changes just that step. | design.stet |
+| A draft's yard has a thing or a nest for just the squares that hold one, and its geese are in reading order. Which thing each piece stands for is only tested. | design.stet |
+| A verdict is handed out only for the design that it was worked out for. | homemade.stet |
+| Invented steps number thirty, have exactly the par that was asked for, differ from the draft's and leave its yard alone. This is checked on every call. That any are found is only tested. | homemade.stet |
+| Using a homemade rampage puts it first in the list, once, with its title. That and "Remove" leave the others in order. | shelf.stet |
+| **Nothing in the workshop saves a strike or a score.** Only the game's own buttons and keys reach the function that does. The only others that save are "Remove", "Play it", "Copy link" and changes to the draft, so opening a rampage or a link doesn't. The compiler checks these. That the game's buttons and keys are off in the workshop is only tested. | app.stet, keys.stet |
 
 The proofs stop at those functions' answers. These are only tested.
 
@@ -100,6 +108,14 @@ The proofs stop at those functions' answers. These are only tested.
   native code: each was found with its par, in at most 30 of the 200 yards that a seed may try.
 - That a rampage has the par that its tile or button promises, and one strike to spare.
 - That old addresses keep their wild rampages. All twelve yards are pinned, with an address in each.
+- That links which have been sent keep their rampages. Every piece's letter is pinned.
+- The verdict's number of repairs, which is compared with trying every set of steps.
+- That a copy has its rampage's yard and steps, Undo, titles, and what a damaged link opens.
+- The workshop by touch, by keyboard, in two tabs, and in windows from 320 pixels wide.
+
+Two things were tried only by hand, in Chromium on a desktop. The slowest verdict that could be
+contrived, for a full yard with four geese and a par of 4, took 0.4 seconds. A link that the browser
+won't copy is shown in a field.
 
 The tests check which noise each step makes, and that playing them doesn't fail. Nobody has listened
 to them yet.
@@ -120,6 +136,22 @@ to them yet.
   both want.
 - A wild rampage depends on the inventor and on the first twelve chapters' yards, so changing either
   changes where old addresses lead. wild.tests then fails, as a warning. New chapters go at the end.
+- The workshop's address is `?workshop`. A homemade rampage's is `?yard=…&steps=…&title=…`, with the
+  letters in spelling.stet, and adds 78 characters without a title.
+- A title's characters are Unicode code points. A link whose title is too long can't be played, and
+  one that's cut short in its title opens with what's left.
+- The title is part of the draft, so "Clear" and "Copy to the workshop" blank it. Undo takes back a
+  whole spell of typing.
+- All tabs share the draft. Another tab's change is a step for Undo, like any other.
+- The arrow keys record a step at the end. If the keyboard has brought the focus to the yard's squares
+  or the slider, they move there instead.
+- Pieces go in the yard as it starts, so choosing or placing one shows the start. The workshop has no
+  sound.
+- Changing the yard or the steps, or leaving the workshop, stops "Invent steps". Without a nest, it
+  says at once that it found none. In a yard where it can't get eggs broken, it settles for a piglet
+  that ends off the scale.
+- A homemade rampage stays in hand when it's removed from the list, with the title that it had at its
+  last strike or restore.
 
 ## The code
 
@@ -128,12 +160,16 @@ to them yet.
 | The rules | grid, yard, story, rampage, attempt |
 | What the proofs hold a turn to, and the search's lemmas | laws, proofs/solver |
 | The puzzles | plan, chapters, solver, inventor, wild, choice, hints, progress |
+| Homemade rampages | design, draft, spelling, homemade, shelf |
 | From a story to poses, words and noises | motion, narration, noises |
-| The page's state | game, playhead, keys, speaker |
+| The page's state | address, game, playhead, keys, speaker, listing, workbench |
 | Its views | app, stage, timeline, controls, scoreboard, footnote, rosette, picker, help |
+| The workshop's views | workshop, board, recorder, inventing, sharing |
 | Its drawings | sprites, figures, scenery |
 
-The page uses Stet's look, icons, dialogs, toasts, tooltips and shortcuts. It leaves extra/undo,
-because that goes back through changes in order, while here any one strike can be restored. It leaves
-extra/sortable, because steps are never reordered. A hint is neither a toast nor a widgets/floating
-panel, because those lie over the page, and could cover a step or the focus.
+The page uses Stet's look, icons, dialogs, toasts, tooltips and shortcuts, and extra/undo for the
+draft. Strikes leave extra/undo, because that goes back through changes in order, while any one strike
+can be restored. The page leaves extra/sortable, because steps are never reordered. A hint is neither
+a toast nor a widgets/floating panel, because those lie over the page, and could cover a step or the
+focus. For the same reason, the workshop's refusals aren't toasts, and the choice of a post isn't a
+dialog. The yard's squares leave widgets/list_keys, which moves along only one axis.
