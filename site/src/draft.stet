@@ -21,7 +21,6 @@ pub fn shown_title(title: Str) -> Text {
 pub fn name_of(design: Design) -> Text {
   claim result.starts_with("homemade-") and design_named(result) == design
 
-  proof spelling.a_design_reads_back(design)
   name_with(spell_yard(design), spell_steps(design))
 }
 

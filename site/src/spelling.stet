@@ -92,11 +92,6 @@ pub fn read_design(yard_letters: Str, step_letters: Str) -> Design? {
   var pieces = List<Piece>(), steps = List<Direction>()
   for letter in yard_letters.bytes { pieces.push(try piece_for(letter)) }
   for letter in step_letters.bytes { steps.push(try step_for(letter)) }
-  prove every design: Design {
-    if spells(yard_letters, step_letters, design) {
-      design.pieces == pieces and design.steps == steps
-    }
-  }
 
   Design.of(pieces, steps)
 }

@@ -122,5 +122,7 @@ task drop_notice {
 
 // Does nothing if another tab has changed the design since it was `before`.
 pub fn replace_design(before: Design, after: Design) {
-  if change(it => if it.design == before { it.design = copy after }) { playhead.jump_to(after.steps.size) }
+  if change(it => if it.design == before { it.design = copy after }) {
+    playhead.jump_to(after.steps.size)
+  }
 }
