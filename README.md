@@ -46,6 +46,28 @@ consequences. Leave every egg whole and the piglet on the scale.
   it, most recent first, with the title that it had then. "Remove" unlists it, and keeps its strikes
   and score.
 
+## The mirror
+
+"Mirror it", beside "Copy to the workshop", opens the present rampage flipped from left to right.
+
+- Column 1 changes places with 7, 2 with 6, and 3 with 5, for everything in the yard as it starts. A
+  gate keeps its own post. Left and right change places in a goose's heading and in all thirty steps,
+  whatever is struck. Mirroring a mirror gives exactly the yard and steps that you began with.
+- The mirror is a homemade rampage like any other, with the address, strikes and best score of its
+  yard and steps. Its title is "Mirror of " and the title that was showing, cut to 40 characters.
+- Pressing it is like opening a link. It saves nothing, lists nothing and leaves the draft alone, and
+  Back returns to the rampage that was mirrored.
+- It has the same par, and the same strikes repair it, with one exception that only a homemade
+  rampage can meet. Geese move in reading order in the mirror too, so two that start in one row move
+  in the other order there. If either walks along that row, they can meet differently, and a note by
+  the button says so. Such a mirror opens with its own true par. If it has nothing to repair, or no
+  repair in 4 strikes or fewer, the note says that and nothing opens.
+
+**A question for the owner:** is that exception what you want? The ticket asks for the same puzzle
+every time. That would take a second order for geese, which a yard doesn't show, so the same yard and
+steps could be two rampages. The older rules were kept: reading order, one rampage for a yard and its
+steps, and a checked repair and a true par for every rampage that opens.
+
 ## Running it
 
 It's written in Stet, whose pages are experimental. It has only been tried in Chromium.
