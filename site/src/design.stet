@@ -1,6 +1,6 @@
 // A yard and some steps, as their maker lays them out.
 import json { Json }
-import ./grid { Direction, Square, columns, rows }
+import ./grid { Direction, Square, columns, flipped, rows }
 import ./story { Frame, Recording, step_count }
 import ./yard { Kind, Nest, Thing, Yard }
 
@@ -181,6 +181,81 @@ pub fn Design.remove_step(edit self, number: Int) {
 
   if not (1 <= number <= @steps.size) { fail Refusal.no_such_step }
   _ = @steps.remove(number - 1)
+}
+
+// The same yard and steps, flipped from left to right.
+pub fn Design.mirrored(self) -> Design {
+  claim never panics
+  claim every spot, piece in @pieces {
+    column = spot % 7
+    is_image(piece, result.pieces[spot - column + (6 - column)])
+  }
+
+  claim result.steps.size == @steps.size
+  claim every i, step in @steps { points_as_image(step, result.steps[i]) }
+
+  pieces = reflected(@pieces.map(flipped_piece))
+  prove every spot in 0..square_count { not is_loose_gate(pieces, spot, pieces[spot]) } by {
+    if pieces[spot] is :gate(side) { neighbors_stay_together(spot, side) }
+  }
+
+  Design { pieces, steps: @steps.map(flipped) }
+}
+
+// Reverses each row.
+fn reflected(take pieces: List<Piece>) -> List<Piece> {
+  require pieces.size == square_count
+  claim is_permutation(result, old pieces)
+  claim every spot in 0..square_count { result[spot] == (old pieces)[spot_across(spot)] }
+
+  for spot in 0..square_count {
+    invariant is_permutation(pieces, old pieces)
+    invariant every other in 0..square_count {
+      is_swapped = other < spot or spot_across(other) < spot
+      pieces[other] == (old pieces)[if is_swapped { spot_across(other) } else { other }]
+    }
+
+    if spot < spot_across(spot) { pieces.swap(spot, spot_across(spot)) }
+  }
+
+  pieces
+}
+
+// So a gate keeps its post.
+proof fn neighbors_stay_together(spot: Spot, side: Direction) {
+  claim if spot_beside(spot_across(spot), flipped(side)) is some(beside) {
+    spot_beside(spot, side) == spot_across(beside)
+  }
+}
+
+fn spot_across(spot: Spot) -> Spot {
+  square = square_at(spot)
+  spot_of(Square { x: columns - 1 - square.x, y: square.y })
+}
+
+fn flipped_piece(piece: Piece) -> Piece {
+  match piece {
+    :gate(post_side) => :gate(flipped(post_side))
+    :goose(heading) => :goose(flipped(heading))
+    else => piece
+  }
+}
+
+// These two use none of the mirror's helpers, so that one slip can't change both.
+spec fn is_image(piece: Piece, image: Piece) -> Bool {
+  match piece {
+    :gate(side) => image is :gate(other) and points_as_image(side, other)
+    :goose(heading) => image is :goose(other) and points_as_image(heading, other)
+    else => image == piece
+  }
+}
+
+spec fn points_as_image(direction: Direction, image: Direction) -> Bool {
+  image.dx == -direction.dx and image.dy == direction.dy
+}
+
+pub proof fn mirroring_twice_changes_nothing(design: Design) {
+  claim design.mirrored().mirrored() == design
 }
 
 // The things are listed in reading order, which is the order in which geese move.

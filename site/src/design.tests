@@ -1,5 +1,5 @@
 import ./chapters { chapters }
-import ./helpers { steps_from, yard_from }
+import ./helpers { design_from, steps_from, yard_from }
 
 fn built(placings: [(Piece, Spot)]) -> Design {
   var design = Design()
@@ -87,4 +87,18 @@ test "a copy of a chapter has just its yard and steps" {
   recording = chapters[each(0..chapters.size)].rampage().recording
   design = Design.copy_of(recording)
   expect design.yard() == recording.start and design.steps == recording.steps
+}
+
+test "in a mirror, every piece changes sides, and left and right change places" {
+  design = design_from(["S e H b T W .", ". + = . . . >", "^ . . < . . v"], "ULDRR")
+  image = design_from([". W T b H e S", "< . . . = + .", "v . . > . . ^"], "URDLL")
+  expect design.mirrored() == image and image.mirrored() == design
+}
+
+test "in a mirror, a gate keeps its own post when there's one on every side" {
+  (side, image) =
+    each((Direction.up, Direction.up), (:right, :left), (:down, :down), (:left, :right))
+  var design = design_from(["S +", "+ . +", ". +"], "")
+  design.place(:gate(side), 8)
+  expect design.mirrored().pieces[12] == :gate(image)
 }

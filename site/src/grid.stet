@@ -20,6 +20,14 @@ pub table opposite(direction: Direction) -> Direction {
   :left  => :right
 }
 
+// As it's seen in a mirror.
+pub table flipped(direction: Direction) -> Direction {
+  :up    => :up
+  :right => :left
+  :down  => :down
+  :left  => :right
+}
+
 pub data Square { x: Int, y: Int }
 
 pub fn Square.toward(self, direction: Direction) -> Square {
