@@ -21,7 +21,7 @@ spec fn recording_of(design: Design) -> Recording {
   Recording { start: design.yard(), steps: design.steps }
 }
 
-spec fn first_flaw(design: Design) -> Flaw? {
+pub spec fn first_flaw(design: Design) -> Flaw? {
   if not design.pieces.has(:nest) { return some(:no_nest) }
   if design.steps.size < 30 { return some(:steps_to_go(30 - design.steps.size)) }
   if repairs(recording_of(design), []) { return some(:nothing_to_repair) }
