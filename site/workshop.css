@@ -1,4 +1,5 @@
-.copy-to-workshop { justify-self: end; }
+.spin-offs { display: flex; flex-wrap: wrap; justify-content: end; gap: 0.25rem; }
+.spin-offs button { padding-inline: 0.5rem; }
 
 .workshop .story hgroup { min-height: 0; }
 .workshop .proscenium { outline: none; }

@@ -10,6 +10,7 @@ import ./game
 import ./help { Help }
 import ./keys
 import ./listing
+import ./mirroring { MirrorButton }
 import ./picker { Picker }
 import ./playhead
 import ./rosette { Banner }
@@ -96,7 +97,10 @@ view Game() {
         <Timeline/>
         <Footnote/>
       </div>
-      <CopyButton/>
+      <div class="spin-offs">
+        <MirrorButton/>
+        <CopyButton/>
+      </div>
     </section>
   </main>
 }

@@ -1,25 +1,11 @@
 // Reads every picture in the timeline back, and compares it with the story that the rules tell.
 import test_tabs { BrowserTab, css }
 import ./chapters { chapters }
-import ./grid { Square }
 import ./narration { describe_moment }
-import ./page_helpers { has_thing, moments_with, open_game, square_of }
+import ./page_helpers { has_gate, has_thing, moments_with, open_game, square_of }
 import ./yard { Thing, Yard }
 
 with test_tabs
-
-// A gate is drawn from its post, pointing right until it's turned clockwise.
-fn has_gate(tab: BrowserTab, picture: Str, post: Square, at: Square) -> Bool {
-  degrees = match (at.x - post.x, at.y - post.y) {
-    (1, 0) => 0
-    (0, 1) => 90
-    (-1, 0) => 180
-    else => -90
-  }
-
-  place = "translate({post.x * 100 + 50}.0 {post.y * 100 + 50}.0) rotate({degrees}.0)"
-  tab.count(css("{picture} [transform='{place}'] > use[href='#gate']")) == 1
-}
 
 fn is_drawn(tab: BrowserTab, picture: Str, thing: Thing) -> Bool {
   sprite = match thing.kind {

@@ -14,7 +14,7 @@ live saved = storage.slot("piglet-progress", Progress {})
 pub live progress = @saved.value
 
 // The address, the title, the story and what's saved all go by this one value.
-var chosen = @progress.open(address.name(), address.typed_title())
+pub var chosen = @progress.open(address.name(), address.typed_title())
 pub live choice = @chosen.choice
 
 pub var hint: Hint? = none

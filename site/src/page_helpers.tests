@@ -1,6 +1,7 @@
 // Shared by the page tests.
 import json
 import test_tabs { BrowserTab, css, open_tab }
+import ./grid { Square }
 import ./progress { Progress }
 
 // Opens the page with few frames a second, so that a whole story plays out cheaply.
@@ -44,6 +45,19 @@ pub fn has_thing(tab: BrowserTab, picture: Str, sprite: Str, x: Int, y: Int) -> 
   place = "[transform^='translate({x * 100 + 50}.0 {y * 100 + 50}.0)']"
   drawing = "use[href='#{sprite}']"
   tab.count(css("{picture} {place} > {drawing}, {picture} {drawing}{place}")) == 1
+}
+
+// A gate is drawn from its post, pointing right until it's turned clockwise.
+pub fn has_gate(tab: BrowserTab, picture: Str, post: Square, at: Square) -> Bool {
+  degrees = match (at.x - post.x, at.y - post.y) {
+    (1, 0) => 0
+    (0, 1) => 90
+    (-1, 0) => 180
+    else => -90
+  }
+
+  place = "translate({post.x * 100 + 50}.0 {post.y * 100 + 50}.0) rotate({degrees}.0)"
+  tab.count(css("{picture} [transform='{place}'] > use[href='#gate']")) == 1
 }
 
 // Whether all of an element is in the window, and not under the yard's picture or a toast.

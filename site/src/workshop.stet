@@ -68,7 +68,7 @@ pub view Workshop() {
 // This goes with the rampage that's being played.
 pub view CopyButton() {
   <button
-    class="ghost copy-to-workshop"
+    class="ghost"
     on.click={
       workbench.start_from(Design.copy_of(game.current.rampage.recording))
       router.push(address.of_workshop())
