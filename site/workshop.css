@@ -1,5 +1,8 @@
-.spin-offs { display: flex; flex-wrap: wrap; justify-content: end; gap: 0.25rem; }
+.spin-offs { display: flex; flex-wrap: wrap; justify-content: end; gap: 0 0.25rem; }
 .spin-offs button { padding-inline: 0.5rem; }
+.mirror-note { flex-basis: 100%; margin: 0; font-size: 0.85rem; text-align: end; color: var(--muted-foreground); }
+.mirror-note:not(:empty) { margin-bottom: 0.4rem; }
+.mirror-note.refused { color: var(--cut); font-weight: 700; }
 
 .workshop .story hgroup { min-height: 0; }
 .workshop .proscenium { outline: none; }

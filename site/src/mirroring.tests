@@ -134,3 +134,42 @@ test "a rampage that's its own mirror keeps its strikes, and plays from its firs
     expect tab.value("Moment") == "1" and tab.is_visible("Pause")
   }
 }
+
+// Both geese want the square between them, and the one on the left gets it.
+fn link_with_geese(steps: Str) -> Text {
+  "/?yard=eoooooo" + "ooooooo".repeat(2) + "ooRoLoo" + "ooSoooo&steps={steps}"
+}
+
+fn note(tab: BrowserTab) -> Text { tab.texts(css(".mirror-note")).join("") }
+
+const warning =
+  "Geese in one row move in the other order in the mirror, so its par and repairs may differ."
+
+test "where geese may meet differently, a note says so, and the mirror shows its own par" {
+  tab = open_game("/?rampage=11")
+  expect note(tab) == ""
+  tab.visit(link_with_geese("UURRR" + "D".repeat(25)))
+  expect note(tab) == warning and tab.is_visible("Strikes, par 1")
+  tab.click("Mirror it")
+  expect note(tab) == warning and tab.is_visible("Strikes, par 3") and scores(tab)[2] == "4 left"
+  expect wins_gold(tab, [3, 4, 5])
+  tab.click("Mirror it")
+  expect tab.address().starts_with(link_with_geese("UURRR" + "D".repeat(25)))
+}
+
+test "a mirror that can't be played says why, and nothing else changes" {
+  (steps, reason) = each(
+    ("UULRU" + "D".repeat(25), "Nothing to repair."),
+    ("UURRR" + "D".repeat(23) + "RR", "No repair in 4 strikes or fewer."),
+  )
+
+  tab = open_game(link_with_geese(steps))
+  for label in ["Strike step 9", "Watch step 20"] { tab.click(label) }
+  saved = all_saved(tab)
+  tab.click("Mirror it")
+  expect note(tab) == "The geese meet differently in the mirror, so it can't be played. {reason}"
+  expect tab.address() == link_with_geese(steps) and title(tab) == "Homemade Rampage"
+  expect tab.value("Moment") == "20" and all_saved(tab) == saved
+  for label in ["Rampages", css("#chapter-1")] { tab.click(label) }
+  expect note(tab) == ""
+}
