@@ -22,7 +22,7 @@ main {
 .story, .history, .theater { display: grid; grid-template-columns: minmax(0, 1fr); gap: 0.6rem; }
 .story { position: sticky; top: 0.5rem; }
 .story hgroup { min-height: 3.9rem; align-content: center; }
-.story h2 { margin: 0; font-size: 1.35rem; white-space: pre-wrap; overflow-wrap: anywhere; }
+.story h2 { margin: 0; font-size: 1.35rem; white-space: pre-wrap; overflow-wrap: anywhere; outline: none; }
 .story hgroup p { margin: 0; }
 
 .stage { display: block; width: 100%; border-radius: 14px; }

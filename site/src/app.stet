@@ -72,7 +72,7 @@ view Game() {
   <main>
     <section class="story" aria-label="The yard">
       <hgroup>
-        <h2>{game.choice.title()}</h2>
+        <h2 id="title" tabindex="-1">{game.choice.title()}</h2>
         <p>{game.choice.blurb()}</p>
       </hgroup>
       <div class="theater">

@@ -26,6 +26,9 @@ fn open_mirror() {
 
   // A rampage that's its own mirror may keep its title too, and then the address doesn't change.
   playhead.play_from(1)
+
+  // The page scrolls to the top, which would leave the focus out of sight.
+  Window.focus("title")
 }
 
 pub view MirrorButton() {
