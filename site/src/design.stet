@@ -209,7 +209,6 @@ fn reflected(take pieces: List<Piece>) -> List<Piece> {
   claim every spot in 0..square_count { result[spot] == (old pieces)[spot_across(spot)] }
 
   for spot in 0..square_count {
-    invariant is_permutation(pieces, old pieces)
     invariant every other in 0..square_count {
       is_swapped = other < spot or spot_across(other) < spot
       pieces[other] == (old pieces)[if is_swapped { spot_across(other) } else { other }]
