@@ -78,6 +78,12 @@ test "any strikes tell the same story in the mirror, unless it's known that they
     or are_images(recording_of(design), recording_of(design.mirrored()), struck)
 }
 
+// The proof that two flips change nothing is about designs, and a mirror starts from a recording.
+test "a rampage's recording gives back just the design that it was made from" (seed: Seed) {
+  design = crowded(seed)
+  expect Design.copy_of(recording_of(design)) == design
+}
+
 test "only geese that start in one row, and could meet, may play differently" {
   may_differ = each((". > . <", true), (". v . <", true), (". v . ^", false), (". > . H", false))
   design = design_from(["S", may_differ.0, ". . . . . >"], "")
