@@ -108,6 +108,8 @@ return, except that a turn is also proved to end without a panic.
 | A draft's yard has a thing or a nest for just the squares that hold one, and its geese are in reading order. Which thing each piece stands for is only tested. | design.stet |
 | A verdict is handed out only for the design that it was worked out for. | homemade.stet |
 | Invented steps number thirty, have exactly the par that was asked for, differ from the draft's and leave its yard alone. This is checked on every call. That any are found is only tested. | homemade.stet |
+| A mirror has each piece in the opposite column, and left and right swapped in its steps, headings and gates. **Flipping twice gives exactly the first yard and steps.** A mirror is refused only for the verdict's reasons. Copying the yard and steps out of the open rampage is only tested. | design.stet, mirror.stet |
+| **Pressing "Mirror it" saves nothing,** so it changes no strike, score or draft. The compiler checks this for the press. That opening the mirror's address then changes nothing is also tested. | mirroring.stet |
 | Using a homemade rampage puts it first in the list, once, with its title. That and "Remove" leave the others in order. | shelf.stet |
 | **Nothing in the workshop saves a strike or a score.** Only the game's own buttons and keys reach the function that does. The only others that save are "Remove", "Play it", "Copy link" and changes to the draft, so opening a rampage or a link doesn't. The compiler checks these. That the game's buttons and keys are off in the workshop is only tested. | app.stet, keys.stet |
 
@@ -134,10 +136,13 @@ The proofs stop at those functions' answers. These are only tested.
 - The verdict's number of repairs, which is compared with trying every set of steps.
 - That a copy has its rampage's yard and steps, Undo, titles, and what a damaged link opens.
 - The workshop by touch, by keyboard, in two tabs, and in windows from 320 pixels wide.
+- That a mirror is the same puzzle, unless the note about geese shows. Every chapter, sixteen wild
+  rampages and random crowded yards with random strikes are compared with theirs, moment by moment.
+- A mirror's title, Back, and "Mirror it" by touch and by keyboard.
 
-Two things were tried only by hand, in Chromium on a desktop. The slowest verdict that could be
-contrived, for a full yard with four geese and a par of 4, took 0.4 seconds. A link that the browser
-won't copy is shown in a field.
+Three things were tried only by hand, in Chromium on a desktop. The slowest verdict that could be
+contrived, for a full yard with four geese and a par of 4, took 0.4 seconds. Mirroring such a
+rampage took 0.7 seconds. A link that the browser won't copy is shown in a field.
 
 The tests check which noise each step makes, and that playing them doesn't fail. Nobody has listened
 to them yet.
@@ -174,6 +179,9 @@ to them yet.
   that ends off the scale.
 - A homemade rampage stays in hand when it's removed from the list, with the title that it had at its
   last strike or restore.
+- "Mirror it" takes the focus to the mirror's title. If the mirror has the very same address, which
+  takes a rampage that's its own mirror and a title of "Mirror of " four times, it plays again and
+  adds no step for Back.
 
 ## The code
 
@@ -182,10 +190,10 @@ to them yet.
 | The rules | grid, yard, story, rampage, attempt |
 | What the proofs hold a turn to, and the search's lemmas | laws, proofs/solver |
 | The puzzles | plan, chapters, solver, inventor, wild, choice, hints, progress |
-| Homemade rampages | design, draft, spelling, homemade, shelf |
+| Homemade rampages | design, draft, spelling, homemade, shelf, mirror |
 | From a story to poses, words and noises | motion, narration, noises |
 | The page's state | address, game, playhead, keys, speaker, listing, workbench |
-| Its views | app, stage, timeline, controls, scoreboard, footnote, rosette, picker, help |
+| Its views | app, stage, timeline, controls, scoreboard, footnote, rosette, picker, help, mirroring |
 | The workshop's views | workshop, board, recorder, inventing, sharing |
 | Its drawings | sprites, figures, scenery |
 
@@ -193,5 +201,5 @@ The page uses Stet's look, icons, dialogs, toasts, tooltips and shortcuts, and e
 draft. Strikes leave extra/undo, because that goes back through changes in order, while any one strike
 can be restored. The page leaves extra/sortable, because steps are never reordered. A hint is neither
 a toast nor a widgets/floating panel, because those lie over the page, and could cover a step or the
-focus. For the same reason, the workshop's refusals aren't toasts, and the choice of a post isn't a
-dialog. The yard's squares leave widgets/list_keys, which moves along only one axis.
+focus. For the same reason, the workshop's and the mirror's refusals aren't toasts, and the choice of
+a post isn't a dialog. The yard's squares leave widgets/list_keys, which moves along only one axis.
