@@ -79,8 +79,9 @@ It's written in Stet, whose pages are experimental. It has only been tried in Ch
 
 ## The rules that it keeps
 
-These are proved for every recording and every choice of strikes. The proofs are about calls that
-return, except that a turn is also proved to end without a panic.
+These are proved for every yard, every recording and every choice of strikes, except where a row says
+otherwise. The proofs show that an answer is right. They don't rule out a crash or a long wait in
+place of one, except within a single turn.
 
 | Rule | Where in site/src |
 |-|-|
@@ -96,26 +97,26 @@ return, except that a turn is also proved to end without a panic.
 | A nest is smashed just when the piglet steps on it, or a pushed thing crosses it or stops on it. | laws.stet, yard.stet |
 | In every turn, every goose goes one square on, or turns round if it meets the fence, the piglet, a thing or a nest, even a smashed one. They go after the piglet, in a fixed order. | laws.stet, yard.stet |
 | Eggs never mend or move. The number of things never changes, no two solid things share a square, and none leaves the yard. | yard.stet |
-| A hint is to restore a step if the strikes can't make par, and otherwise is about a step that keeps par in reach. There's one until par is made. If restoring one step is enough, it names such a step. The stretch that it points to holds its step, and asking again names that step. | hints.stet |
+| There's a hint until par is made. If the present strikes can't lead to par, it says to restore one, and picks one that's enough by itself if there is one. Otherwise it points to five steps, and asking again names one of them that keeps par in reach. | hints.stet |
 | Saved strikes that the rules allow are picked up again just as they were, and one is lost only by being restored. Striking or restoring touches no other rampage's strikes or score. It never loses a best score or makes it worse, and only a win sets one, to the number of its strikes. | progress.stet |
 | The name in a rampage's address reads back as that rampage's, so no two share one. | choice.stet |
 | A rampage's name always opens that rampage, whatever was played last. The strikes and the best score under a name are judged on that name's own rampage. | choice.stet, progress.stet |
-| Every strike or restore puts its rampage in hand, and a refused one changes nothing. With no rampage named, the one in hand opens unless its strikes repair it. Otherwise the first chapter with no best score opens, or else chapter 1. Saved strikes that break the rules are only tested here. | progress.stet |
+| Every strike or restore puts its rampage in hand, and a refused one changes nothing. With no rampage named, the one in hand opens unless its strikes repair it. Otherwise the first chapter with no best score opens, or else chapter 1. | progress.stet |
 | **Every homemade rampage, from the workshop or any address, has a checked repair.** Its par is the fewest strikes that will do, which is 4 at most, and it has one to spare. A design is turned away only for one of the verdict's four reasons, and the reason given is the first that applies. | homemade.stet |
 | **The letters in a link read back as exactly the yard and steps that were made,** and so as the same recording and allowance. Putting them in the address and taking them out is only tested. | spelling.stet, draft.stet, choice.stet |
 | Two homemade rampages have one name, and so one set of strikes and one score, just when their yards and steps are the same. None has a chapter's name or a wild one's. | choice.stet |
 | A draft has one scale, four geese at most, a post for each gate and thirty steps at most. A piece is refused only for those rules, and then nothing changes. Otherwise it changes just its square, the scale's old one and a replaced post's gates. Editing a step changes just that step. | design.stet |
-| A draft's yard has a thing or a nest for just the squares that hold one, and its geese are in reading order. Which thing each piece stands for is only tested. | design.stet |
-| A verdict is handed out only for the design that it was worked out for. | homemade.stet |
+| A draft is played with its scale and nests where they were put, and its geese move in reading order. That each other piece is there in play, as the right thing, is only tested. | design.stet |
+| A verdict is never an earlier draft's. | homemade.stet |
 | Invented steps number thirty, have exactly the par that was asked for, differ from the draft's and leave its yard alone. This is checked on every call. That any are found is only tested. | homemade.stet |
 | A mirror has each piece in the opposite column, and left and right swapped in its steps, headings and gates. **Flipping twice gives exactly the first yard and steps.** A mirror is refused only for the verdict's reasons. Copying the yard and steps out of the open rampage is only tested. | design.stet, mirror.stet |
-| **Pressing "Mirror it" saves nothing,** so it changes no strike, score or draft. The compiler checks this for the press. That opening the mirror's address then changes nothing is also tested. | mirroring.stet |
+| **Opening a rampage, a link or a mirror saves nothing.** The compiler checks that it saves no strike or score, and that the press of "Mirror it" saves nothing at all. That opening one leaves the draft and the list in "Rampages" alone is only tested. | app.stet, mirroring.stet |
 | Using a homemade rampage puts it first in the list, once, with its title. That and "Remove" leave the others in order. | shelf.stet |
-| **Nothing in the workshop saves a strike or a score.** Only the game's own buttons and keys reach the function that does. The only others that save are "Remove", "Play it", "Copy link" and changes to the draft, so opening a rampage or a link doesn't. The compiler checks these. That the game's buttons and keys are off in the workshop is only tested. | app.stet, keys.stet |
+| **Nothing in the workshop saves a strike or a score.** The compiler checks that only the game's own buttons and keys can save one. That those are off in the workshop is only tested. | app.stet, keys.stet |
 
-The proofs stop at those functions' answers. These are only tested.
+The proofs cover the rules, and not the page that uses them. These are only tested.
 
-- That the page calls them with the right values, and all that it draws, says and saves, including
+- That the page gives the rules the right values, and all that it draws, says and saves, including
   the purple, the flags, the rosettes and the words of a hint. One story in each chapter is read back
   picture by picture, and random strikes, restores and reloads are compared with a plain list, in
   one tab and in two.
@@ -126,6 +127,7 @@ The proofs stop at those functions' answers. These are only tested.
 - That the page reads a rampage's name from its address, on loading and at Back and Forward, and
   that a name's par and seed reach the inventor. Wild addresses from across the range of seeds are
   read back step by step, and won.
+- What the bare address opens if the saved strikes have been damaged, and break the rules.
 - That a chapter's plan is read as it's drawn, with each gate beside its post.
 - That every chapter passes the check, and that a wild rampage is found for a seed. A thorough
   run tries about two hundred of the four million wild ones. All of them have been tried once, as
