@@ -1,0 +1,121 @@
+// Opens the built site in Chromium, for what a page test can't see: real workers, and colors.
+import { spawn } from "node:child_process"
+import { once } from "node:events"
+import { mkdtemp, readFile, rm } from "node:fs/promises"
+import { createServer } from "node:http"
+import { tmpdir } from "node:os"
+import { extname, join } from "node:path"
+import { setTimeout as sleep } from "node:timers/promises"
+
+const types = { ".html": "text/html", ".js": "text/javascript", ".svg": "image/svg+xml" }
+
+// Nothing may be cached, so every request meets the delay that `network` has when it's made.
+async function serve(network) {
+  const server = createServer(async (request, response) => {
+    if (network.delay === Infinity) return
+    await sleep(network.delay, null, { ref: false })
+    const file = new URL(request.url, "http://site").pathname.replace(/\/$/, "/index.html")
+    const body = await readFile(join(process.env.SITE, file)).catch(() => null)
+    response.writeHead(body ? 200 : 404, {
+      "content-type": types[extname(file)] ?? "text/plain",
+      "cache-control": "no-store",
+    })
+    response.end(body)
+  })
+
+  await once(server.listen(0, "127.0.0.1"), "listening")
+  return server
+}
+
+function launch(profile) {
+  const flags = ["--headless", "--remote-debugging-pipe", `--user-data-dir=${profile}`]
+  if (process.getuid() === 0) flags.push("--no-sandbox")  // Root can't have Chromium's sandbox.
+  const program = process.env.CHROME_PATH ?? process.env.CHROME ?? "chromium"
+  return spawn(program, flags, { stdio: ["ignore", "ignore", "ignore", "pipe", "pipe"] })
+}
+
+// Gives a function that sends a command of the DevTools protocol, and waits for its result.
+function connect(chromium) {
+  const waiting = new Map()
+  let lastId = 0, unread = ""
+  chromium.stdio[4].setEncoding("utf8").on("data", chunk => {
+    const messages = (unread + chunk).split("\0")
+    unread = messages.pop()
+    for (const reply of messages.map(text => JSON.parse(text))) waiting.get(reply.id)?.(reply)
+  })
+
+  return async (method, params = {}, sessionId) => {
+    const id = ++lastId
+    chromium.stdio[3].write(JSON.stringify({ id, method, params, sessionId }) + "\0")
+    const { result, error } = await new Promise(resolve => waiting.set(id, resolve))
+    if (error) throw new Error(`${method}: ${error.message}`)
+    return result
+  }
+}
+
+class Tab {
+  constructor(send, origin, network) { Object.assign(this, { send, origin, network }) }
+
+  // Calls a function in the page.
+  async run(f, ...args) {
+    const expression = `(${f})(...${JSON.stringify(args)})`
+    const { result, exceptionDetails } =
+      await this.send("Runtime.evaluate", { expression, returnByValue: true, awaitPromise: true })
+    if (exceptionDetails) throw new Error(exceptionDetails.exception.description)
+    return result.value
+  }
+
+  text(selector) {
+    return this.run(selector => document.querySelector(selector)?.textContent ?? "", selector)
+  }
+
+  async expectText(selector, pattern, milliseconds) {
+    const deadline = performance.now() + milliseconds
+    while (true) {
+      const shown = await this.text(selector)
+      if (performance.now() > deadline) {
+        throw new Error(`after ${milliseconds} ms, ${selector} says "${shown}". Wanted: ${pattern}`)
+      }
+
+      if (pattern.test(shown)) return
+      await sleep(20)
+    }
+  }
+
+  async visit(query) {
+    await this.send("Page.navigate", { url: `${this.origin}/${query}` })
+    while (!await this.run(() => document.readyState === "complete")) await sleep(20)
+    await this.expectText(".story h2", /./, 60_000)
+  }
+
+  // Presses the button with this label. It has to be enabled.
+  click(label) {
+    return this.run(label => {
+      [...document.querySelectorAll("button:enabled")]
+        .find(button => (button.ariaLabel ?? button.textContent) === label)
+        .click()
+    }, label)
+  }
+}
+
+// Runs `steps` on a tab of a new browser, which has nothing saved.
+export async function test(title, steps) {
+  const network = { delay: 0 }
+  const [server, profile] = [await serve(network), await mkdtemp(join(tmpdir(), "piglet-"))]
+  const chromium = launch(profile), send = connect(chromium)
+  try {
+    const { targetId } = await send("Target.createTarget", { url: "about:blank" })
+    const { sessionId } = await send("Target.attachToTarget", { targetId, flatten: true })
+    const origin = `http://127.0.0.1:${server.address().port}`
+    await steps(new Tab((method, params) => send(method, params, sessionId), origin, network))
+  } catch (error) {
+    console.error(`failed: "${title}": ${error.message}`)
+    process.exitCode = 1
+  } finally {
+    send("Browser.close")
+    await once(chromium, "exit")
+    server.close()
+    server.closeAllConnections()
+    await rm(profile, { recursive: true, maxRetries: 5 })
+  }
+}
