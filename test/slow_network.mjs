@@ -32,3 +32,16 @@ for (const delay of [8000, Infinity]) {
     assert.deepEqual(await state(), before)
   })
 }
+
+// A worker that's stopped halfway has to be fetched again, so it isn't enough to have had one.
+await test("the network may slow down by any amount, at any time", async tab => {
+  await tab.visit("?rampage=12")
+  await copyLastChapter(tab)
+  for (const delay of [Infinity, 0, 100, 380, 1000, 1900, 4900]) {
+    await tab.click("Invent steps")
+    tab.network.delay = delay
+    for (const label of ["Clear", "Undo", "Clear", "Undo"]) await tab.click(label)
+    await tab.expectText(".verdict", /^Par /, 2000)
+    await inventForOneNest(tab)
+  }
+})

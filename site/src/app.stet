@@ -1,6 +1,7 @@
 // The page's layout. game.stet and playhead.stet have its state.
 import icons { Icon }
 import site
+import worker
 import widgets/toasts
 import widgets/tooltips
 import ./address
@@ -42,6 +43,11 @@ claim never uses game.apply except [
   controls.StrikeButton,
   footnote.Footnote,
 ]
+
+// Once the page has loaded, nothing may depend on the network. That goes for a worker too, whose
+// script has to be fetched.
+claim never uses network
+claim never uses worker.Workers
 
 var is_picking = false
 var is_helping = false
