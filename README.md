@@ -36,6 +36,7 @@ consequences. Leave every egg whole and the piglet on the scale.
 - The verdict is the first that applies of: no nest, steps to go, nothing to repair, no repair in 4
   strikes or fewer, and the par with its number of repairs. Only the last enables "Play it" and
   "Copy link". It comes within two seconds of a change, and is never an earlier draft's.
+- Once the page has loaded, the verdict and "Invent steps" work however slow or silent the network is.
 - A homemade rampage plays like any other, and "Next" goes where it does after chapter 12. Its title
   has up to 40 characters and is shown as typed. A blank one is "Homemade Rampage".
 - Its address holds the yard, the steps and the title. One that holds no draft that "Play it" would
@@ -176,6 +177,8 @@ to them yet.
   or the slider, they move there instead.
 - Pieces go in the yard as it starts, so choosing or placing one shows the start. The workshop has no
   sound.
+- A verdict or a search runs in a worker, whose script has to be fetched. If that takes over 0.4
+  seconds, the page does the work itself.
 - Changing the yard or the steps, or leaving the workshop, stops "Invent steps". Without a nest, it
   says at once that it found none. In a yard where it can't get eggs broken, it settles for a piglet
   that ends off the scale.
@@ -194,7 +197,7 @@ to them yet.
 | The puzzles | plan, chapters, solver, inventor, wild, choice, hints, progress |
 | Homemade rampages | design, draft, spelling, homemade, shelf, mirror |
 | From a story to poses, words and noises | motion, narration, noises |
-| The page's state | address, game, playhead, keys, speaker, listing, workbench |
+| The page's state | address, game, playhead, keys, speaker, listing, workbench, background |
 | Its views | app, stage, timeline, controls, scoreboard, footnote, rosette, picker, help, mirroring |
 | The workshop's views | workshop, board, recorder, inventing, sharing |
 | Its drawings | sprites, figures, scenery |

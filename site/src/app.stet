@@ -5,6 +5,7 @@ import worker
 import widgets/toasts
 import widgets/tooltips
 import ./address
+import ./background
 import ./controls { Caption, StrikeButton, Transport }
 import ./footnote { Footnote }
 import ./game
@@ -44,10 +45,10 @@ claim never uses game.apply except [
   footnote.Footnote,
 ]
 
-// Once the page has loaded, nothing may depend on the network. That goes for a worker too, whose
-// script has to be fetched.
+// Once the page has loaded, nothing may depend on the network. A worker's script has to be
+// fetched, so workers are used only by the code that can do without one.
 claim never uses network
-claim never uses worker.Workers
+claim never uses worker.Workers except [background.start, background.Runner.run]
 
 var is_picking = false
 var is_helping = false

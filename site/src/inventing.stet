@@ -1,6 +1,6 @@
 // "Invent steps", whose search runs beside the page for up to five seconds.
 import icons { Icon }
-import worker
+import ./background
 import ./design { Design }
 import ./game
 import ./homemade { highest_par, reinvented }
@@ -30,11 +30,10 @@ pub view Inventing() {
     run while @request is not none
 
     Request { design, par: wanted } = @request else return
-    var round = 0
+    var runner = await background.start(), round = 0
     loop {
       (seed, this_round) = (game.new_seed(), round)
-      answer = await worker.run(() => reinvented(design, wanted, seed, this_round))
-      if (answer else reinvented(design, wanted, seed, this_round)) is some(found) {
+      if await runner.run(() => reinvented(design, wanted, seed, this_round)) is some(found) {
         @request = none
         return workbench.replace_design(design, found)
       }

@@ -1,7 +1,7 @@
 // The verdict on the workshop's draft, and the ways to play it and send it.
 import icons { Icon }
-import worker
 import ./address
+import ./background
 import ./choice { Choice }
 import ./draft { Draft }
 import ./game
@@ -25,7 +25,8 @@ task judge {
   @judged = if asked.steps.size < step_count {
     Judged(asked)
   } else {
-    (await worker.run(() => Judged(asked))) else Judged(asked)
+    var runner = await background.start()
+    await runner.run(() => Judged(asked))
   }
 }
 
