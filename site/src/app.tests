@@ -81,3 +81,12 @@ test "at any size of window, each part of the page fits its box" {
 
   expect misfits.join(", ") == ""
 }
+
+test "in a short, wide window, the button under the yard is in sight when Shift+Tab reaches it" {
+  set_time_limit(2m)
+  tab = open_game("/?rampage=1")
+  tab.resize(932, 360)
+  tab.press("end")
+  tab.press_in("Watch the start", "shift+tab")
+  expect tab.is_focused("Strike this step") and is_focus_in_sight(tab, 360)
+}
