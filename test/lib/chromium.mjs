@@ -1,4 +1,5 @@
-// Opens the built site in Chromium, for what a page test can't see: real workers, and colors.
+// Opens the built site in Chromium, for what a page test can't see: real workers, colors, and
+// which element is on top.
 import { spawn } from "node:child_process"
 import { once } from "node:events"
 import { mkdtemp, readFile, rm } from "node:fs/promises"
@@ -8,6 +9,7 @@ import { extname, join } from "node:path"
 import { setTimeout as sleep } from "node:timers/promises"
 
 const types = { ".html": "text/html", ".js": "text/javascript", ".svg": "image/svg+xml" }
+const keyCodes = { Tab: 9, Enter: 13, End: 35 }
 
 // Nothing may be cached, so every request meets the delay that `network` has when it's made.
 async function serve(network) {
@@ -56,12 +58,13 @@ function connect(chromium) {
 class Tab {
   constructor(send, origin, network) { Object.assign(this, { send, origin, network }) }
 
-  // Calls a function in the page.
+  // Calls a function in the page. Its arguments may be functions too.
   async run(f, ...args) {
-    const expression = `(${f})(...${JSON.stringify(args)})`
+    const source = arg => typeof arg === "function" ? arg : JSON.stringify(arg)
+    const expression = `(${f})(${args.map(source)})`
     const { result, exceptionDetails } =
       await this.send("Runtime.evaluate", { expression, returnByValue: true, awaitPromise: true })
-    if (exceptionDetails) throw new Error(exceptionDetails.exception.description)
+    if (exceptionDetails) throw new Error(exceptionDetails.exception.description.split("\n    at")[0])
     return result.value
   }
 
@@ -86,6 +89,19 @@ class Tab {
     await this.send("Page.navigate", { url: `${this.origin}/${query}` })
     while (!await this.run(() => document.readyState === "complete")) await sleep(20)
     await this.expectText(".story h2", /./, 60_000)
+  }
+
+  resize(width, height) {
+    const metrics = { width, height, deviceScaleFactor: 1, mobile: false }
+    return this.send("Emulation.setDeviceMetricsOverride", metrics)
+  }
+
+  async press(name) {
+    const [key, shift] = name.split("+").reverse()
+    const event = { key, windowsVirtualKeyCode: keyCodes[key], modifiers: shift ? 8 : 0 }
+    const text = key === "Enter" ? "\r" : undefined
+    await this.send("Input.dispatchKeyEvent", { type: "keyDown", text, ...event })
+    await this.send("Input.dispatchKeyEvent", { type: "keyUp", ...event })
   }
 
   // Presses the button with this label. It has to be enabled.
