@@ -17,6 +17,8 @@ consequences. Leave every egg whole and the piglet on the scale.
   one where a step was last struck or restored, in any tab. If there's none, or its present strikes
   repair it, the first chapter that has never been repaired opens, or else chapter 1.
 - "How to play" explains the bales, buckets, gates and geese, and lists the keys.
+- In any window from 320 by 320 up, a control is in sight when the keyboard reaches it, with nothing
+  over it.
 - With the device's "reduce motion" on, each step is shown whole. Changing that needs no reload.
 
 ## The workshop

@@ -68,7 +68,14 @@
 
 @media (max-height: 500px) and (min-width: 621px) {
   main { grid-template-columns: minmax(0, 42%) minmax(0, 1fr); }
-  .story { top: -4.5rem; }
+
+  /* The picture leaves room for what's under it. The workshop's has no banner in its sky, so it can
+     lose some of that. */
+  main:not(.workshop) .stage { width: min(100%, (100dvh - 9rem) * 1.19); margin-inline: auto; }
+  .workshop .proscenium { width: min(100%, (100dvh - 6.5rem) * 1.19); margin-inline: auto; }
+
+  /* A long caption mustn't push the picture and its buttons up as the story plays. */
+  .narrator { height: 4rem; align-items: safe center; }
 }
 
 /* There's no room here for the yard and the timeline at once, so they scroll together. */

@@ -20,7 +20,10 @@ main {
 }
 
 .story, .history, .theater { display: grid; grid-template-columns: minmax(0, 1fr); gap: 0.6rem; }
-.story { position: sticky; top: 0.5rem; }
+
+/* The column sticks by its foot, so if it's taller than the window, what scrolls away is the title,
+   and not the controls. Its least height keeps it at the top of a window that has room to spare. */
+.story { position: sticky; bottom: 1rem; align-self: end; align-content: start; min-height: min(100%, 100dvh - 1.5rem); }
 .story hgroup { min-height: 3.9rem; align-content: center; }
 .story h2 { margin: 0; font-size: 1.35rem; white-space: pre-wrap; overflow-wrap: anywhere; outline: none; }
 .story hgroup p { margin: 0; }

@@ -91,9 +91,11 @@ class Tab {
     await this.expectText(".story h2", /./, 60_000)
   }
 
-  resize(width, height) {
+  // Controls are larger on a touch screen.
+  async resize(width, height, screen = "mouse") {
+    await this.send("Emulation.setTouchEmulationEnabled", { enabled: screen === "touch" })
     const metrics = { width, height, deviceScaleFactor: 1, mobile: false }
-    return this.send("Emulation.setDeviceMetricsOverride", metrics)
+    await this.send("Emulation.setDeviceMetricsOverride", metrics)
   }
 
   async press(name) {

@@ -2,8 +2,9 @@
 
 // These are on each side of the limits between layouts in narrow.css, or are from bug reports.
 export const windowSizes = [
-  [320, 320], [320, 480], [320, 501], [390, 700], [620, 500], [621, 320], [621, 501], [683, 325],
-  [801, 501], [844, 390], [915, 340], [1101, 320], [1101, 560], [1280, 500], [1366, 650],
+  [320, 320], [320, 480], [620, 500], [621, 501], [683, 325], [915, 340], [1101, 320], [1101, 560],
+  [1280, 500], [1366, 650], [320, 320, "touch"], [320, 501, "touch"], [390, 700, "touch"],
+  [621, 320, "touch"], [801, 501, "touch"], [844, 390, "touch"],
 ]
 
 // This runs in the page. All of the element has to be in the window, with nothing over it.
