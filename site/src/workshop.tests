@@ -84,6 +84,17 @@ test "on a phone, the yard is in sight while a piece is placed and while a step 
   expect drawn_steps(tab) == "R"
 }
 
+test "on a phone held sideways, a refusal is in sight" {
+  set_time_limit(2m)
+  tab = open_blank_tab()
+  tab.add_touch_screen()
+  tab.resize(844, 390)
+  tab.visit("/?workshop")
+  for target in [Text("Gate"), square(5, 3)] { tab.tap(target) }
+  words = tab.bounding_box(css("p", text: "A gate needs a post beside it."))
+  expect words.y >= 0.0 and words.y + words.height <= 390.0
+}
+
 // Goes to a control by Tab or Shift+Tab, and each one on the way has to be in sight.
 fn reach(tab: BrowserTab, target: Str, key: Str = "tab", width: Int = 1366, height: Int = 650) {
   while not tab.is_focused(target) {
