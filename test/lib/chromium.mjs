@@ -55,6 +55,12 @@ function connect(chromium) {
   }
 }
 
+// This runs in the page. The control has to be enabled.
+export function controlCalled(label) {
+  return [...document.querySelectorAll(":enabled")]
+    .find(control => (control.ariaLabel ?? (control.labels?.[0] ?? control).textContent) === label)
+}
+
 class Tab {
   constructor(send, origin, network) { Object.assign(this, { send, origin, network }) }
 
@@ -72,15 +78,16 @@ class Tab {
     return this.run(selector => document.querySelector(selector)?.textContent ?? "", selector)
   }
 
-  async expectText(selector, pattern, milliseconds) {
+  // What's wanted is either a pattern, or some words that have to be among the element's.
+  async expectText(selector, wanted, milliseconds) {
     const deadline = performance.now() + milliseconds
     while (true) {
       const shown = await this.text(selector)
       if (performance.now() > deadline) {
-        throw new Error(`after ${milliseconds} ms, ${selector} says "${shown}". Wanted: ${pattern}`)
+        throw new Error(`after ${milliseconds} ms, ${selector} says "${shown}". Wanted: ${wanted}`)
       }
 
-      if (pattern.test(shown)) return
+      if (wanted instanceof RegExp ? wanted.test(shown) : shown.includes(wanted)) return
       await sleep(20)
     }
   }
@@ -106,14 +113,7 @@ class Tab {
     await this.send("Input.dispatchKeyEvent", { type: "keyUp", ...event })
   }
 
-  // Presses the button with this label. It has to be enabled.
-  click(label) {
-    return this.run(label => {
-      [...document.querySelectorAll("button:enabled")]
-        .find(button => (button.ariaLabel ?? button.textContent) === label)
-        .click()
-    }, label)
-  }
+  click(label) { return this.run((find, label) => find(label).click(), controlCalled, label) }
 }
 
 // Runs `steps` on a tab of a new browser, which has nothing saved.

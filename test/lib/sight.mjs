@@ -1,4 +1,5 @@
 // What it means for something to be in sight.
+import { controlCalled } from "./chromium.mjs"
 
 // These are on each side of the limits between layouts in narrow.css, or are from bug reports.
 export const windowSizes = [
@@ -56,4 +57,47 @@ export function focusEach(tab) {
       }
     }
   }, tabStops, checkSight)
+}
+
+// Scrolls from the page's top or foot just far enough to show a control, and gives it the focus.
+export function reach(tab, label, from) {
+  return tab.run((find, label, from) => {
+    scrollTo(0, from === "top" ? 0 : document.documentElement.scrollHeight)
+    find(label).scrollIntoView({ block: "nearest" })
+    find(label).focus()
+  }, controlCalled, label, from)
+}
+
+// The words have to be said once, be in sight, and cover no control. In one column the page scrolls
+// under the yard, so what's said there is compared only with the yard's own controls.
+export async function expectSaid(tab, words, milliseconds = 2000) {
+  await tab.expectText("body", words, milliseconds)
+  await tab.run(async (check, words) => {
+    await new Promise(requestAnimationFrame)
+    const [said, ...copies] = [...document.querySelectorAll("body *")]
+      .filter(element => element.textContent.includes(words) && element.childElementCount === 0)
+    if (copies.length > 0) throw new Error(`"${words}" is said ${copies.length + 1} times`)
+    check(said)
+
+    const box = said.getBoundingClientRect()
+    for (const control of (said.closest(".theater") ?? document).querySelectorAll(":enabled")) {
+      const { left, top, right, bottom } = control.getBoundingClientRect()
+      if (left < box.right && box.left < right && top < box.bottom && box.top < bottom) {
+        throw new Error(`"${words}" covers "${control.ariaLabel ?? control.textContent}"`)
+      }
+    }
+  }, checkSight, words)
+}
+
+// In every window, and from either end of the page, `ask` is refused in sight of the control.
+export async function expectRefusedEverywhere(tab, label, words, ask = () => tab.press("Enter")) {
+  for (const size of windowSizes) {
+    await tab.resize(...size)
+    for (const from of ["top", "foot"]) {
+      await reach(tab, label, from)
+      await ask()
+      await expectSaid(tab, words)
+      await expectInSight(tab, ":focus")
+    }
+  }
 }
