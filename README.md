@@ -32,6 +32,8 @@ consequences. Leave every egg whole and the piglet on the scale.
   can replace it. A gate needs a post beside it, and you choose if there are several. Replacing a
   post removes its gates. There are four geese at most, which move in the reading order of their
   starting squares. A refusal says why, and changes nothing.
+- Every refusal, "Found no steps…" and "Which post?" come wholly into sight when they're said, in any
+  window from 320 by 320 up, and cover no control.
 - Record up to thirty steps, bumps included. You can see any moment, and change, insert or remove any
   step. Changing the yard keeps the steps. "Invent steps" replaces them with thirty of a chosen par,
   or says within five seconds that it found none.
@@ -177,6 +179,9 @@ to them yet.
 - All tabs share the draft. Another tab's change is a step for Undo, like any other.
 - The arrow keys record a step at the end. If the keyboard has brought the focus to the yard's squares
   or the slider, they move there instead.
+- The workshop's refusals are said under the yard, and the page scrolls there if it has to. A title's
+  is said under its field. In a window so small that the yard scrolls away, a step's is said under
+  the buttons that asked for it.
 - Pieces go in the yard as it starts, so choosing or placing one shows the start. The workshop has no
   sound.
 - A verdict or a search runs in a worker, whose script has to be fetched. If that takes over 0.4
@@ -201,7 +206,7 @@ to them yet.
 | From a story to poses, words and noises | motion, narration, noises |
 | The page's state | address, game, playhead, keys, speaker, listing, workbench, background |
 | Its views | app, stage, timeline, controls, scoreboard, footnote, rosette, picker, help, mirroring |
-| The workshop's views | workshop, board, recorder, inventing, sharing |
+| The workshop's views | workshop, board, recorder, inventing, sharing, notice |
 | Its drawings | sprites, figures, scenery |
 
 The page uses Stet's look, icons, dialogs, toasts, tooltips and shortcuts, and extra/undo for the

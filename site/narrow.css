@@ -37,7 +37,8 @@
   /* What a hint or the keyboard's focus scrolls to has to come out from under the yard. */
   .narrator button, .history button { scroll-margin-top: calc(37dvh + 4.5rem); }
   .moment { scroll-margin-top: calc(37dvh + 6.5rem); }
-  .bench :is(button, input, select) { scroll-margin-top: calc(37dvh + 7.5rem); }
+  .bench :is(button, input, select, .notice) { scroll-margin-top: calc(37dvh + var(--under-yard, 7.5rem)); }
+  .workshop:has(.post-question) { --under-yard: 10.5rem; }
 }
 
 @media (max-width: 620px) {
@@ -78,10 +79,11 @@
   .narrator { height: 4rem; align-items: safe center; }
 }
 
-/* There's no room here for the yard and the timeline at once, so they scroll together. */
+/* There's no room here for the yard and the timeline at once, so they scroll together.
+   notice.stet asks about the same size. */
 @media (max-height: 500px) and (max-width: 620px) {
   .theater { position: static; }
   .proscenium { width: 100%; }
-  .narrator button, .history button, .bench :is(button, input, select) { scroll-margin-top: 0; }
+  .narrator button, .history button, .bench :is(button, input, select, .notice) { scroll-margin-top: 0; }
   .moment { scroll-margin-top: 2.5rem; }
 }

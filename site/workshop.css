@@ -27,7 +27,11 @@
 /* This keeps its height, so that nothing moves under a finger when its words change. */
 .remark { min-height: 2.4rem; font-size: 0.9rem; line-height: 1.25; }
 .remark p { margin: 0; }
-.remark .notice { color: var(--cut); font-weight: 700; }
+.notice { flex-basis: 100%; margin: 0; font-size: 0.9rem; line-height: 1.25; color: var(--cut); font-weight: 700; }
+.notice, .post-question { scroll-margin-bottom: 0.5rem; }
+
+/* An empty one takes no room, but stays for a screen reader to watch. */
+.notice:empty { position: absolute; }
 .post-question { display: flex; flex-wrap: wrap; align-items: center; gap: 0.25rem; }
 
 .bench { display: grid; grid-template-columns: minmax(0, 1fr); gap: 0.5rem; }
@@ -60,7 +64,7 @@
 .sharing label { display: flex; flex: 1 1 15rem; align-items: center; gap: 0.6rem; min-width: 0; }
 .sharing label, .sharing button { margin-top: 0.3rem; }
 .sharing label input { flex: 1; min-width: 0; }
-.copying, .link-to-copy { flex-basis: 100%; min-width: 0; margin: 0; font-size: 0.85rem; }
+.copying, #link-to-copy { flex-basis: 100%; min-width: 0; margin: 0; font-size: 0.85rem; }
 
 .inventing { display: flex; align-items: center; gap: 0.4rem; }
 .inventing select { width: auto; }

@@ -2,7 +2,7 @@
 // Whatever the workshop refuses, the reason is in sight with what was pressed, and covers nothing.
 import { test } from "./lib/chromium.mjs"
 import {
-  expectInSight, expectRefusedEverywhere, expectSaid, reach, windowSizes,
+  expectInSight, expectRefusedEverywhere, expectSaid, focusEach, reach, windowSizes,
 } from "./lib/sight.mjs"
 
 const grass = (column, row) => `Column ${column}, row ${row}: Grass`
@@ -36,7 +36,12 @@ await test("a step, a title and a link are refused in sight", async tab => {
 
   await tab.expectText(".verdict", /^Par/, 10_000)
   await tab.send("Browser.grantPermissions", { permissions: [] })
-  await expectRefusedEverywhere(tab, "Copy link", "This browser wouldn't copy it")
+  await expectRefusedEverywhere(tab, "Copy link", "This browser wouldn't copy it", async () => {
+    await tab.press("Enter")
+
+    // The clipboard answers later, and the last refusal's words are still there meanwhile.
+    await tab.run(() => navigator.clipboard.writeText("").catch(() => {}))
+  })
 })
 
 await test("that no steps were found is said in sight, even if the page has scrolled", async tab => {
@@ -52,7 +57,7 @@ await test("that no steps were found is said in sight, even if the page has scro
   }
 })
 
-await test("the question about a post is in sight, with all its buttons", async tab => {
+await test("the question about a post is in sight with its buttons, and hides no control", async tab => {
   await tab.visit("?workshop")
   await put(tab, "Scale", [1, 1])
   for (const posts of [[[5, 2], [5, 4]], [[4, 3], [6, 3]]]) {
@@ -64,6 +69,7 @@ await test("the question about a post is in sight, with all its buttons", async 
       await tab.press("Enter")
       await expectSaid(tab, "Which post?")
       await expectInSight(tab, ".post-question")
+      await focusEach(tab)
       await tab.click("Cancel")
     }
   }

@@ -2,6 +2,7 @@
 import ./address
 import ./design { Piece, Spot, spot_beside, square_at, square_count }
 import ./grid { Direction }
+import ./notice
 import ./playhead
 import ./stage { Stage }
 import ./workbench
@@ -108,9 +109,10 @@ fn press(spot: Spot) {
   // A gate that has no post, or that's on the scale, is left for the rules to refuse.
   sides = design.post_sides(spot)
   if sides.size > 1 and design.pieces[spot] != :scale {
-    workbench.tell("")
+    notice.clear()
     playhead.jump_to(0)
     @waiting_gate = spot
+    Window.scroll_into_view("post-question")
   } else {
     workbench.place(:gate(sides.first() else :up), spot)
   }
@@ -169,6 +171,7 @@ pub view PostQuestion(gate: Spot) {
   }
 
   <div
+    id="post-question"
     class="post-question"
     role="group"
     aria-label="Which post?"

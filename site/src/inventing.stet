@@ -5,6 +5,7 @@ import ./design { Design }
 import ./game
 import ./homemade { highest_par, reinvented }
 import ./inventor { Par }
+import ./notice
 import ./workbench
 
 const patience = 5s
@@ -17,10 +18,10 @@ pub view Inventing() {
 
   fn begin() {
     if not workbench.draft.design.pieces.has(:nest) {
-      return workbench.tell("Found no steps, since there's no nest to break.")
+      return notice.tell("Found no steps, since there's no nest to break.", :recording)
     }
 
-    workbench.tell("")
+    notice.clear()
     if @request is none {
       @request = Request { design: workbench.draft.design, par: @par }
     }
@@ -49,7 +50,7 @@ pub view Inventing() {
 
     await sleep(patience)
     asked = @request.take() else return
-    workbench.tell("Found no steps of par {asked.par} for this yard.")
+    notice.tell("Found no steps of par {asked.par} for this yard.", :recording)
   }
 
   // Steps that were asked for before a change mustn't overwrite it.

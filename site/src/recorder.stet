@@ -2,6 +2,7 @@
 import ./grid { Direction }
 import ./inventing { Inventing }
 import ./narration
+import ./notice { Notice }
 import ./playhead
 import ./story { step_count }
 import ./timeline { Arrow }
@@ -18,6 +19,7 @@ pub view Recorder() {
     <Pad label="Record" is_enabled={true} on.pick={workbench.record_step(value)}/>
     <Inventing/>
   </div>
+  <Notice at={:recording}/>
   <ol class="strip" aria-label="Steps">
     for moment in 0..=step_count {
       <li>
@@ -49,6 +51,7 @@ pub view Recorder() {
       "Remove {@picked}"
     </button>
   </div>
+  <Notice at={:editing}/>
 }
 
 view Pad(label: Str, is_enabled: Bool, on.pick: Direction) {

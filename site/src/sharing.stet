@@ -7,6 +7,7 @@ import ./draft { Draft }
 import ./game
 import ./homemade { Judged, Verdict }
 import ./listing
+import ./notice { Notice }
 import ./story { step_count }
 import ./workbench
 
@@ -59,6 +60,7 @@ pub view Sharing() {
     (shared, link) = (copy workbench.draft, address.in_full(address.of_choice(choice)))
     is_copied = await Clipboard.write(link)
     @latest = Copying { draft: shared, link, is_copied }
+    if not is_copied { Window.scroll_into_view("link-to-copy") }
   }
 
   live copying = if @latest?.draft == workbench.draft { @latest } else { none }
@@ -71,6 +73,7 @@ pub view Sharing() {
     <button disabled={@playable is none} on.click={copy_link()}>
       <Icon name={icons.link}/>"Copy link"
     </button>
+    <Notice at={:title}/>
     <p class="copying" role="status">
       if @copying is some(copying) {
         if copying.is_copied {
@@ -81,7 +84,7 @@ pub view Sharing() {
       }
     </p>
     if @copying is some(copying) and not copying.is_copied {
-      <input class="link-to-copy" aria-label="Link" readonly autofocus value={copying.link}/>
+      <input id="link-to-copy" aria-label="Link" readonly autofocus value={copying.link}/>
     }
   </div>
 }

@@ -4,6 +4,7 @@ import extra/undo
 import ./design { Design, Piece, Refusal, Spot }
 import ./draft { Draft, Title, longest_title }
 import ./grid { Direction }
+import ./notice { Part }
 import ./playhead
 
 live saved =
@@ -14,11 +15,6 @@ pub live frames = @draft.design.frames()
 
 // The moment that's showing, whose step is the one to change.
 pub live moment = min(playhead.moment, @draft.design.steps.size)
-
-// Why the latest request came to nothing.
-pub var notice = ""
-
-pub fn tell(words: Str) { @notice = words }
 
 // Another tab's change is a step here too, so Undo never takes back more than one.
 var history = undo.History<Draft>.new(max_steps: Size.largest())
@@ -32,7 +28,7 @@ fn note_change() {
   if @draft == @last_seen { return }
   @is_typing = false
   @history.record(replace(edit @last_seen, @draft))
-  @notice = ""
+  notice.clear()
 }
 
 // A tab that's been frozen may not have heard what the others have saved.
@@ -42,14 +38,14 @@ fn catch_up() {
 }
 
 // Returns false if the change is refused.
-pub fn change(make_change: pure fn(edit Draft) fails Refusal) -> Bool {
+pub fn change(from: Part, make_change: pure fn(edit Draft) fails Refusal) -> Bool {
   catch_up()
   @saved.change(it => make_change(edit it)) catch refusal {
-    @notice = reason_for(refusal)
+    notice.tell(reason_for(refusal), from)
     return false
   }
 
-  @notice = ""
+  notice.clear()
   note_change()
   true
 }
@@ -69,46 +65,47 @@ pub fn undo_change() {
   @is_typing = false
   @last_seen = earlier
   @saved.set(earlier)
-  @notice = ""
+  notice.clear()
 }
 
 pub fn retitle(typed: Str) {
-  title = Title.of(typed) else return tell("A title has up to {longest_title} characters.")
+  title =
+    Title.of(typed) else return notice.tell("A title has up to {longest_title} characters.", :title)
   catch_up()
   if not @is_typing { @history.record(@draft) }
   @saved.change(it => it.title = copy title)
   @last_seen = @draft
   @is_typing = true
-  @notice = ""
+  notice.clear()
 }
 
 pub fn end_typing() { @is_typing = false }
 
 // Pieces go in the yard as it starts, so that's what is shown next.
 pub fn place(piece: Piece, spot: Spot) {
-  if change(it => it.design.place(piece, spot)) { playhead.jump_to(0) }
+  if change(:yard, it => it.design.place(piece, spot)) { playhead.jump_to(0) }
 }
 
 pub fn start_from(design: Design) {
-  if change(it => it = Draft { design }) { playhead.jump_to(0) }
+  if change(:yard, it => it = Draft { design }) { playhead.jump_to(0) }
 }
 
 pub fn record_step(direction: Direction) {
-  if change(it => it.design.insert_step(it.design.steps.size + 1, direction)) {
+  if change(:recording, it => it.design.insert_step(it.design.steps.size + 1, direction)) {
     playhead.watch(@draft.design.steps.size)
   }
 }
 
 pub fn insert_step(number: Int, direction: Direction) {
-  if change(it => it.design.insert_step(number, direction)) { playhead.watch(number) }
+  if change(:editing, it => it.design.insert_step(number, direction)) { playhead.watch(number) }
 }
 
 pub fn change_step(number: Int, direction: Direction) {
-  if change(it => it.design.change_step(number, direction)) { playhead.watch(number) }
+  if change(:editing, it => it.design.change_step(number, direction)) { playhead.watch(number) }
 }
 
 pub fn remove_step(number: Int) {
-  if change(it => it.design.remove_step(number)) {
+  if change(:editing, it => it.design.remove_step(number)) {
     playhead.jump_to(min(number, @draft.design.steps.size))
   }
 }
@@ -117,12 +114,12 @@ pub fn remove_step(number: Int) {
 task drop_notice {
   restart on playhead.moment
 
-  @notice = ""
+  notice.clear()
 }
 
 // Does nothing if another tab has changed the design since it was `before`.
 pub fn replace_design(before: Design, after: Design) {
-  if change(it => if it.design == before { it.design = copy after }) {
+  if change(:recording, it => if it.design == before { it.design = copy after }) {
     playhead.jump_to(after.steps.size)
   }
 }

@@ -6,6 +6,7 @@ import ./board { Board, Palette, PostQuestion }
 import ./design { Design }
 import ./game
 import ./narration
+import ./notice { Notice }
 import ./recorder { Recorder }
 import ./sharing { Sharing }
 import ./workbench
@@ -28,10 +29,10 @@ pub view Workshop() {
           </button>
         </div>
         <div class="remark">
-          <p class="notice" role="status">{workbench.notice}</p>
+          <Notice at={:yard}/>
           if board.waiting_gate is some(gate) {
             <PostQuestion gate={gate}/>
-          } else if workbench.notice.is_empty() {
+          } else if not notice.is_by_yard {
             <p class="moment-words">
               if workbench.moment > 0 { <b>"Step {workbench.moment}. "</b> }
               {narration.describe_moment(
