@@ -9,7 +9,7 @@ import { extname, join } from "node:path"
 import { setTimeout as sleep } from "node:timers/promises"
 
 const types = { ".html": "text/html", ".js": "text/javascript", ".svg": "image/svg+xml" }
-const keyCodes = { Tab: 9, Enter: 13, End: 35 }
+const keyCodes = { Tab: 9, Enter: 13, End: 35, x: 88 }
 
 // Nothing may be cached, so every request meets the delay that `network` has when it's made.
 async function serve(network) {
