@@ -9,6 +9,7 @@ consequences. Leave every egg whole and the piglet on the scale.
 - A flag marks where the new story departs from the old. Moments that have changed turn purple, and
   a ghost piglet follows the old story.
 - Par is the fewest strikes that will do, and wins a gold rosette. You're allowed one more.
+  A strike beyond that gets "No strikes left", which is in sight, shows once and covers no control.
 - A hint's words, the first step that it points to and "Tell me more" come into sight together, in
   any window from 320 by 320 up. The words last as long as the hint, and cover nothing.
 - There are twelve chapters, and wild rampages that are made up on the spot. Each has an address to
@@ -161,8 +162,10 @@ to them yet.
 - A rampage has one set of strikes in a browser, so two tabs at it show the same story.
 - A hint takes a row of the timeline, under its first step, and its button goes with it. The H key
   scrolls there and leaves the focus where it was, even if that's then off the screen.
-- So that nothing covers a hint, asking for one hides any "No strikes left" toasts, and a notice that
-  nothing can be saved moves to the row below it.
+- "No strikes left" takes a row under the step that was refused, and the page scrolls there. It stays
+  until a step is restored or a hint is asked for. After "Strike this step", it takes the caption's
+  place for five seconds instead.
+- So that nothing covers a hint, a notice that nothing can be saved moves to the row below it.
 - A restore in a tab that's behind puts its rampage in hand, even if another tab had already made it.
 - The old story is always the recording, and not the story before the latest strike.
 - A struck step takes no turn. That only shows in a yard with a goose, which moves once a turn.
@@ -209,9 +212,9 @@ to them yet.
 | The workshop's views | workshop, board, recorder, inventing, sharing, notice |
 | Its drawings | sprites, figures, scenery |
 
-The page uses Stet's look, icons, dialogs, toasts, tooltips and shortcuts, and extra/undo for the
+The page uses Stet's look, icons, dialogs, tooltips and shortcuts, and extra/undo for the
 draft. Strikes leave extra/undo, because that goes back through changes in order, while any one strike
 can be restored. The page leaves extra/sortable, because steps are never reordered. A hint is neither
 a toast nor a widgets/floating panel, because those lie over the page, and could cover a step or the
-focus. For the same reason, the workshop's and the mirror's refusals aren't toasts, and the choice of
-a post isn't a dialog. The yard's squares leave widgets/list_keys, which moves along only one axis.
+focus. For the same reason, no refusal is a toast, and the choice of a post isn't a dialog.
+The yard's squares leave widgets/list_keys, which moves along only one axis.

@@ -35,7 +35,8 @@
   .proscenium { width: min(100%, 44dvh); margin-inline: auto; }
 
   /* What a hint or the keyboard's focus scrolls to has to come out from under the yard. */
-  .narrator button, .history button { scroll-margin-top: calc(37dvh + 4.5rem); }
+  main { --sticky-yard: calc(37dvh + 4.5rem); }
+  .narrator > *, .history button { scroll-margin-top: var(--sticky-yard); }
   .moment { scroll-margin-top: calc(37dvh + 6.5rem); }
   .bench :is(button, input, select, .notice) { scroll-margin-top: calc(37dvh + var(--under-yard, 7.5rem)); }
   .workshop:has(.post-question) { --under-yard: 10.5rem; }
@@ -84,6 +85,7 @@
 @media (max-height: 500px) and (max-width: 620px) {
   .theater { position: static; }
   .proscenium { width: 100%; }
-  .narrator button, .history button, .bench :is(button, input, select, .notice) { scroll-margin-top: 0; }
+  main { --sticky-yard: 0px; }
+  .bench :is(button, input, select, .notice) { scroll-margin-top: 0; }
   .moment { scroll-margin-top: 2.5rem; }
 }

@@ -37,6 +37,7 @@ main {
 .narrator { display: flex; align-items: center; gap: 0.6rem; min-height: 3rem; }
 .caption { display: flex; flex: 1; gap: 0.6rem; align-items: baseline; margin: 0; }
 .caption b { flex: none; min-width: 3.6rem; }
+#refusal { flex: 1; margin: 0; font-size: 0.85rem; line-height: 1.15; color: var(--cut); font-weight: 700; }
 .strike-this { flex: none; min-width: 10.5rem; }
 
 .scoreboard { display: grid; grid-template-columns: repeat(3, auto); gap: 0.5rem; margin: 0; }
@@ -49,7 +50,3 @@ main {
 .pips span { display: grid; place-items: center; width: 1.5rem; height: 1.5rem; border-radius: 50%; background: var(--primary); color: var(--primary-foreground); }
 .pips .used { background: none; color: var(--muted-foreground); outline: 1px dashed; outline-offset: -1px; opacity: 0.6; }
 .pips svg { width: 0.85rem; height: 0.85rem; }
-
-/* The usual corner would cover the buttons at the foot of the timeline. */
-.toasts { --toasts-inset: auto auto 1rem 1rem; }
-.toasts.hushed .toast { display: none; }

@@ -23,7 +23,7 @@
    the dense grid fills that step's row with the later ones. Its button keeps the focus, since
    nothing moves in the document. */
 .footnote.hinting { display: contents; }
-.hinted ~ .moment, .hinting > * { order: 1; }
+.hinted ~ li, .hinting > * { order: 1; }
 .hinting .remarks { grid-column: 2 / -1; grid-row: auto; align-self: center; }
 .hinting .restore-all { grid-column: 2 / -1; justify-self: start; margin-inline-start: 0.5rem; }
 .hinting .notices { order: 0; grid-column: 1 / -1; }
@@ -38,6 +38,17 @@
   border: 2px solid var(--gold);
   border-radius: var(--radius);
   background: color-mix(in srgb, #ffc531 14%, var(--leaf));
+}
+
+/* A refusal takes a row in the same way, under its step, whose scissors come into sight with it. */
+.refused-step { grid-column: 1 / -1; margin: 0; }
+
+.refused-step #refusal {
+  padding: 0.4rem 0.6rem;
+  border: 2px solid;
+  border-radius: var(--radius);
+  background: var(--leaf);
+  scroll-margin-block: calc(var(--sticky-yard, 0px) + 2.8rem) 1.25rem;
 }
 
 /* The room to spare keeps a hint in sight when the caption above it gains or loses a line. */

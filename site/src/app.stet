@@ -2,11 +2,10 @@
 import icons { Icon }
 import site
 import worker
-import widgets/toasts
 import widgets/tooltips
 import ./address
 import ./background
-import ./controls { Caption, StrikeButton, Transport }
+import ./controls { Caption, Refusal, StrikeButton, Transport }
 import ./footnote { Footnote }
 import ./game
 import ./help { Help }
@@ -70,7 +69,6 @@ view Page() {
     if address.is_workshop() { <Workshop/> } else { <Game/> }
     if @is_picking { <Picker on.close={@is_picking = false}/> }
     if @is_helping { <Help on.close={@is_helping = false}/> }
-    <toasts.ToastList class.hushed={game.are_toasts_hushed}/>
     <tooltips.Tooltips/>
   </div>
 }
@@ -94,7 +92,7 @@ view Game() {
         <Transport/>
       </div>
       <div class="narrator">
-        <Caption/>
+        if game.refused_at == :caption { <Refusal/> } else { <Caption/> }
         <StrikeButton/>
       </div>
     </section>

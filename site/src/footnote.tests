@@ -143,7 +143,7 @@ test "refusals don't cover the hint that's asked for next, and a later one still
   tab = open_game("/?rampage=2")
   tab.resize(width, height)
   for step in [11, 30, 1, 2, 3] { tab.click("Strike step {step}") }
-  expect tab.texts(css(".toast")).size == 3
+  expect tab.texts(css("#refusal")).size == 1
   tab.press("h")
   expect hint_faults(tab, 30, width, height) == []
   tab.click("Strike step 29")

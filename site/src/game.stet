@@ -1,7 +1,6 @@
 // The rampage that's being played, and the player's attempt at it.
 import router
 import storage
-import widgets/toasts
 import ./address
 import ./choice { Choice, Chosen }
 import ./hints { Hint, first_hint }
@@ -19,8 +18,9 @@ pub live choice = @chosen.choice
 
 pub var hint: Hint? = none
 
-// Toasts could cover a hint, so asking for one hides them until there's another to show.
-pub var are_toasts_hushed = false
+// Where "No strikes left" is said, which is beside whatever asked for the strike.
+pub type Place = under_step(Int) | caption
+pub var refused_at: Place? = none
 
 // The strikes are kept only in what's saved, so that every tab has the same ones.
 pub live current = @progress.resume(@chosen)
@@ -36,6 +36,7 @@ pub var is_link_broken = false
 task follow_address {
   restart on router.url
 
+  @refused_at = none
   if router.arrival != :replaced { @is_link_broken = false }
   if address.is_workshop() { return playhead.jump_to(0) }
 
@@ -60,6 +61,23 @@ task drop_hint {
   @hint = none
 }
 
+task drop_refusal {
+  run while @current.strikes_left() > 0
+
+  @refused_at = none
+}
+
+// A row of the timeline stays, since the steps would move if it went. The caption has to come back.
+action refuse_strike(place: Place) {
+  restart if running
+
+  @refused_at = place
+  Window.scroll_into_view("refusal")
+  if place != :caption { return }
+  await sleep(5s)
+  @refused_at = none
+}
+
 pub fn go_to(choice: Choice) { router.push(address.of_choice(choice)) }
 
 pub fn go_on() { go_to(@progress.after(@choice, new_seed())) }
@@ -69,35 +87,34 @@ pub fn new_seed() -> Seed { Random.below(seed_count) }
 pub fn is_struck(step: Int) -> Bool { @current.struck.has(step) }
 
 // Strikes a step or restores it, and replays the story from there.
-pub fn toggle(step: Int) {
+pub fn toggle(step: Int, is_by_caption: Bool = false) {
   change: Change = if is_struck(step) { :restore(step) } else { :strike(step) }
-  if apply(change) { playhead.play_from(step) }
+  apply(change) catch refusal {
+    if refusal == :no_strikes_left {
+      refuse_strike(if is_by_caption { :caption } else { :under_step(step) })
+    }
+
+    return
+  }
+
+  playhead.play_from(step)
 }
 
 pub fn restore_all() {
-  if apply(:restore_all) { playhead.jump_to(0) }
+  apply(:restore_all)
+  playhead.jump_to(0)
 }
 
-// Returns false if the change is refused.
-fn apply(change: Change) -> Bool {
+fn apply(change: Change) {
   played = @chosen
-  @saved.change(it => it.apply(change, played)) catch refusal {
-    if refusal == :no_strikes_left {
-      @are_toasts_hushed = false
-      toasts.show("No strikes left. Restore a step first.")
-    }
-
-    return false
-  }
-
+  @saved.change(it => it.apply(change, played))
   listing.note_use(played.choice)
-  true
 }
 
 pub fn ask_for_hint() {
   @hint = if @hint is some(given) { given.plainer() } else { first_hint(@current) }
   given = @hint else return
-  @are_toasts_hushed = true
+  @refused_at = none
 
   // The words are just under the first step, so each scroll leaves the other in sight.
   Window.scroll_into_view("advice")

@@ -19,6 +19,9 @@ fn open_mirror() {
 
   image = mirror_of(game.chosen) catch flaw {
     @refusal = flaw
+
+    // The note is just above the button, and may push it down.
+    Window.scroll_into_view("mirror")
     return
   }
 
@@ -40,7 +43,7 @@ pub view MirrorButton() {
       "Geese in one row move in the other order in the mirror, so its par and repairs may differ."
     }
   </p>
-  <button class="ghost" on.click={open_mirror()}>
+  <button id="mirror" class="ghost" on.click={open_mirror()}>
     <Icon name={icons.flip_vertical_2}/>"Mirror it"
   </button>
 }

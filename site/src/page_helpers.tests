@@ -60,14 +60,14 @@ pub fn has_gate(tab: BrowserTab, picture: Str, post: Square, at: Square) -> Bool
   tab.count(css("{picture} [transform='{place}'] > use[href='#gate']")) == 1
 }
 
-// Whether all of an element is in the window, and not under the yard's picture or a toast.
+// Whether all of an element is in the window, and not under the yard's picture.
 pub fn is_in_sight(tab: BrowserTab, target: Str, width: Int, height: Int) -> Bool {
   box = tab.bounding_box(target)
   -1.0 < box.x
     and box.x + box.width < F64(width + 1)
     and -1.0 < box.y
     and box.y + box.height < F64(height + 1)
-    and not tab.bounding_boxes(css(".theater, .toast")).any(cover => cover.overlaps(box))
+    and not tab.bounding_box(css(".theater")).overlaps(box)
 }
 
 pub fn title(tab: BrowserTab) -> Text { tab.texts(css(".story h2")).join("") }

@@ -1,5 +1,6 @@
 // The yard at every moment, with a button under each to strike or restore its step.
 import icons { Icon }
+import ./controls { Refusal }
 import ./figures { Ghost, Ground, Miniature, Piglet, Things }
 import ./game
 import ./grid { Direction }
@@ -16,6 +17,7 @@ pub view Timeline() {
     </li>
     for step in 1..=step_count {
       <StepCard step={step}/>
+      if game.refused_at == :under_step(step) { <li class="refused-step"><Refusal/></li> }
     }
   </ol>
 }
