@@ -81,3 +81,31 @@ test "a post is drawn even if it has no gate" {
   tab = open_game(good_link().replace("yard=o", "yard=P"))
   expect has_thing(tab, ".stage", "post", 0, 0) and has_thing(tab, "#moment-30", "post", 0, 0)
 }
+
+test "a link that's cut in a character opens with the whole ones before it" {
+  question = "Who%20let%20the%20piglet%20out%20of%20the%20pen%20again"
+  (ending, shown) = each(
+    (question + "%3", "Who let the piglet out of the pen again"),
+    (question + "%", "Who let the piglet out of the pen again"),
+    (Text("Market%2"), "Market"),
+    (Text("Ham%F0%9F%9"), "Ham"),
+    (Text("%D0"), "Homemade Rampage"),
+    (Text("Ham%20100%25"), "Ham 100%"),
+    (Text("Ham%20%252"), "Ham %2"),
+    ("x".repeat(40) + "%D0%B", Text("x".repeat(40))),
+  )
+
+  tab = open_game(good_link() + "&title=" + ending)
+  expect title(tab) == shown and tab.is_visible("Strikes, par 2") and not tab.is_visible(complaint)
+}
+
+test "a mirror's address opens with any part of its last character gone" {
+  tab = open_game(good_link() + "&title=" + "Большая беда с ведром на нашей ферме".percent_encode())
+  tab.click("Mirror it")
+  link = tab.address()
+  for lost in 1..=6 {
+    tab.visit(link[..link.size - lost])
+    expect title(tab) == "Mirror of Большая беда с ведром на наше" and not tab.is_visible(complaint)
+    expect has_thing(tab, "#moment-0", "bucket", 2, 2)
+  }
+}
