@@ -1,5 +1,6 @@
 // Homemade rampages, as a friend meets them.
 import test_tabs { css }
+import ./draft { shown_title }
 import ./page_helpers { bucket_link, good_link, has_thing, moments_with, open_game, scores, title }
 
 with test_tabs
@@ -108,4 +109,25 @@ test "a mirror's address opens with any part of its last character gone" {
     expect title(tab) == "Mirror of Большая беда с ведром на наше" and not tab.is_visible(complaint)
     expect has_thing(tab, "#moment-0", "bucket", 2, 2)
   }
+}
+
+// There's a character of each size, and some that look like damage. The second title has forty.
+test "wherever a link is cut in its title, it opens with just the characters that are whole" {
+  set_time_limit(2m)
+  (start, rest) = each((Text(""), "%2é€🐷"), ("x".repeat(31), "+&€\u{FFFD}%D0é🐷"))
+  tab = open_game()
+  var whole = start
+  for character in rest.chars {
+    (link, spelled) =
+      (good_link() + "&title=" + whole.percent_encode(), "{character}".percent_encode())
+    for kept in 0..spelled.size {
+      tab.visit(link + spelled[..kept])
+      expect title(tab) == shown_title(whole) and not tab.is_visible(complaint)
+    }
+
+    whole.push_char(character)
+  }
+
+  tab.visit(good_link() + "&title=" + whole.percent_encode())
+  expect title(tab) == whole
 }
