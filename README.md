@@ -175,8 +175,9 @@ to them yet.
   changes where old addresses lead. wild.tests then fails, as a warning. New chapters go at the end.
 - The workshop's address is `?workshop`. A homemade rampage's is `?yard=…&steps=…&title=…`, with the
   letters in spelling.stet, and adds 78 characters without a title.
-- A title's characters are Unicode code points. A link whose title is too long can't be played, and
-  one that's cut short in its title opens with what's left.
+- A title's characters are Unicode code points. A link whose title is too long can't be played. One
+  that's cut anywhere in its title opens with the whole characters that are left, and what remains of
+  a cut one is dropped, even a lone % at the address's end.
 - The title is part of the draft, so "Clear" and "Copy to the workshop" blank it. Undo takes back a
   whole spell of typing.
 - All tabs share the draft. Another tab's change is a step for Undo, like any other.
@@ -205,7 +206,7 @@ to them yet.
 | The rules | grid, yard, story, rampage, attempt |
 | What the proofs hold a turn to, and the search's lemmas | laws, proofs/solver |
 | The puzzles | plan, chapters, solver, inventor, wild, choice, hints, progress |
-| Homemade rampages | design, draft, spelling, homemade, shelf, mirror |
+| Homemade rampages | design, draft, spelling, cut_link, homemade, shelf, mirror |
 | From a story to poses, words and noises | motion, narration, noises |
 | The page's state | address, game, playhead, keys, speaker, listing, workbench, background |
 | Its views | app, stage, timeline, controls, scoreboard, footnote, rosette, picker, help, mirroring |

@@ -1,7 +1,9 @@
 // The page's addresses, which say what's open, so that it can be shared and Back works.
 import browser
 import router
+import web
 import ./choice { Choice }
+import ./cut_link { without_cut_character }
 import ./draft { Draft, is_untitled, name_with }
 import ./spelling { spell_steps, spell_yard }
 
@@ -36,4 +38,7 @@ pub fn name() -> Text {
   name_with(router.query("yard") else "", router.query("steps") else "")
 }
 
-pub fn typed_title() -> Text { router.query("title") else "" }
+pub fn typed_title() -> Text {
+  pairs = web.query_pairs(without_cut_character(router.url))
+  pairs.first_where(((name, _)) => name == "title")?.1 else ""
+}

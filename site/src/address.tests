@@ -62,7 +62,7 @@ test "a title is only a label, and a link that's cut in its title still opens" {
   }
 
   tab.visit(good_link() + "&title=Ham%E2%8")
-  expect title(tab).starts_with("Ham") and moments_with(tab, ".struck") == [29]
+  expect title(tab) == "Ham" and moments_with(tab, ".struck") == [29]
 }
 
 test "a homemade rampage is in hand, with its title, from a strike until it's repaired" {
