@@ -1,0 +1,62 @@
+#!/usr/bin/env node
+// The notice that nothing can be saved can be read, and is never in the way.
+import assert from "node:assert/strict"
+import { test } from "./lib/chromium.mjs"
+import { expectInSight, reach, tabThrough } from "./lib/sight.mjs"
+
+const words = "Your changes couldn't be saved on this device."
+
+async function visitWithStorageFull(tab, query) {
+  await tab.visit(query)
+  await tab.run(() => {
+    Storage.prototype.setItem = () => { throw new DOMException("", "QuotaExceededError") }
+  })
+}
+
+// This runs in the page. It gives each button's words, with their contrast as WCAG measures it.
+function contrasts() {
+  const pen = new OffscreenCanvas(1, 1).getContext("2d", { willReadFrequently: true })
+  const luminanceOf = layers => {
+    for (const color of layers) {
+      pen.fillStyle = color
+      pen.fillRect(0, 0, 1, 1)
+    }
+
+    const [r, g, b] = [...pen.getImageData(0, 0, 1, 1).data]
+      .map(level => ((level / 255 + 0.055) / 1.055) ** 2.4)
+    return 0.2126 * r + 0.7152 * g + 0.0722 * b + 0.05
+  }
+
+  const layersOf = element =>
+    element ? [...layersOf(element.parentElement), getComputedStyle(element).backgroundColor] : []
+  for (const animation of document.getAnimations()) animation.cancel()
+  return [...document.querySelectorAll("button:enabled")].filter(it => it.innerText).map(button => {
+    const ground = luminanceOf(layersOf(button))
+    const ink = luminanceOf([...layersOf(button), getComputedStyle(button).color])
+    return [button.innerText, Math.max(ink / ground, ground / ink)]
+  })
+}
+
+async function expectReadableButtons(tab) {
+  for (const value of ["light", "dark"]) {
+    const features = [{ name: "prefers-color-scheme", value }]
+    await tab.send("Emulation.setEmulatedMedia", { features })
+    for (const [label, contrast] of await tab.run(contrasts)) {
+      const least = label === "Dismiss" ? 4.5 : 3
+      assert(contrast >= least, `in ${value} mode, "${label}" has a contrast of ${contrast}`)
+    }
+  }
+}
+
+await test("on a phone, the notice can be read, covers no focus, and can be dismissed", async tab => {
+  await tab.resize(390, 700)
+  await visitWithStorageFull(tab, "?rampage=1")
+  await reach(tab, "Strike step 2", "top")
+  await tab.press("Enter")
+  await tab.expectText("body", words, 2000)
+  await expectReadableButtons(tab)
+  await expectInSight(tab, ":focus")
+  await tabThrough(tab)
+  await tab.click("Dismiss")
+  assert(!(await tab.text("body")).includes(words))
+})
