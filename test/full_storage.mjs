@@ -2,7 +2,7 @@
 // The notice that nothing can be saved can be read, and is never in the way.
 import assert from "node:assert/strict"
 import { test } from "./lib/chromium.mjs"
-import { expectInSight, reach, tabThrough } from "./lib/sight.mjs"
+import { expectInSight, focusEach, reach, tabThrough, windowSizes } from "./lib/sight.mjs"
 
 const words = "Your changes couldn't be saved on this device."
 
@@ -59,4 +59,41 @@ await test("on a phone, the notice can be read, covers no focus, and can be dism
   await tabThrough(tab)
   await tab.click("Dismiss")
   assert(!(await tab.text("body")).includes(words))
+})
+
+// Each of these meets the notice, and then makes some more presses.
+const screens = [
+  ["Strike step 2", []],
+  ["Strike step 2", ["Hint"]],
+  ["Strike this step", ["Rampages"]],
+  ["Copy to the workshop", ["Watch step 9"]],
+]
+
+await test("on any screen, every button can be read, and the notice covers no focus", async tab => {
+  for (const [failing, labels] of screens) {
+    await visitWithStorageFull(tab, "?rampage=1")
+    await tab.press("End")
+    for (const label of [failing, ...labels]) await tab.click(label)
+    await tab.expectText("body", words, 2000)
+    await expectReadableButtons(tab)
+    for (const size of windowSizes) {
+      await tab.resize(...size)
+      await focusEach(tab)
+    }
+  }
+})
+
+await test("in any window, the notice comes into sight, and not over what was pressed", async tab => {
+  await visitWithStorageFull(tab, "?workshop")
+  for (const size of windowSizes) {
+    await tab.resize(...size)
+    for (const label of ["Record up", "Column 1, row 5: Grass"]) {
+      await reach(tab, label, "top")
+      await tab.press("Enter")
+      await tab.expectText("body", words, 2000)
+      await expectInSight(tab, "[role=alert]")
+      await expectInSight(tab, ":focus")
+      for (const tidying of ["Clear", "Dismiss"]) await tab.click(tidying)
+    }
+  }
 })
