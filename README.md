@@ -165,7 +165,8 @@ to them yet.
 - "No strikes left" takes a row under the step that was refused, and the page scrolls there. It stays
   until a step is restored or a hint is asked for. After "Strike this step", it takes the caption's
   place for five seconds instead.
-- So that nothing covers a hint, a notice that nothing can be saved moves to the row below it.
+- The notice that nothing can be saved floats at the foot of the window, behind any dialog, and the
+  focus is scrolled clear of it. So that nothing covers a hint, it moves to the row below one.
 - A restore in a tab that's behind puts its rampage in hand, even if another tab had already made it.
 - The old story is always the recording, and not the story before the latest strike.
 - A struck step takes no turn. That only shows in a yard with a goose, which moves once a turn.

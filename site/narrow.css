@@ -40,6 +40,9 @@
   .moment { scroll-margin-top: calc(37dvh + 6.5rem); }
   .bench :is(button, input, select, .notice) { scroll-margin-top: calc(37dvh + var(--under-yard, 7.5rem)); }
   .workshop:has(.post-question) { --under-yard: 10.5rem; }
+
+  .page > .notices { max-width: calc(100% - 1.5rem); }
+  .page:has(> .notices) .story * { scroll-margin-bottom: var(--notice-room); }
 }
 
 @media (max-width: 620px) {

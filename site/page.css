@@ -1,6 +1,6 @@
 html, body { background: var(--paper); }
 .page { max-width: 1560px; margin: 0 auto; padding: 0 1.5rem 1rem; outline: none; }
-button:not(.primary, .ghost, .plain) { border: 1px solid var(--edge); background: var(--leaf); }
+button:not(.primary, .ghost, .plain) { border: 1px solid var(--edge); background: var(--leaf); color: var(--foreground); }
 button:not(.primary, .ghost, .plain, :disabled):hover { border-color: var(--primary); }
 .sprite { width: 2rem; height: 2rem; flex: none; }
 
@@ -50,3 +50,23 @@ main {
 .pips span { display: grid; place-items: center; width: 1.5rem; height: 1.5rem; border-radius: 50%; background: var(--primary); color: var(--primary-foreground); }
 .pips .used { background: none; color: var(--muted-foreground); outline: 1px dashed; outline-offset: -1px; opacity: 0.6; }
 .pips svg { width: 0.85rem; height: 0.85rem; }
+
+/* A notice keeps to the second column, since the yard's can't be scrolled out from under it. Whatever
+   else is scrolled to stops short of it. */
+.page > .notices {
+  position: fixed;
+  z-index: 2;
+  inset: auto 0.75rem 0.5rem auto;
+  max-width: 50vw;
+  padding: 0.4rem 0.7rem;
+  border: 0;
+  font-size: 0.875rem;
+  line-height: 1.2;
+  background: var(--foreground);
+  color: var(--background);
+}
+
+.notices > * { display: flex; align-items: center; justify-content: space-between; gap: 0.6rem; }
+.notices button { flex: none; }
+.page:has(> .notices) { --notice-room: 5rem; padding-bottom: var(--notice-room); }
+.page:has(> .notices) :is(.history, .bench) * { scroll-margin-bottom: var(--notice-room); }

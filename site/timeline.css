@@ -48,7 +48,7 @@
   border: 2px solid;
   border-radius: var(--radius);
   background: var(--leaf);
-  scroll-margin-block: calc(var(--sticky-yard, 0px) + 2.8rem) 1.25rem;
+  scroll-margin-block: calc(var(--sticky-yard, 0px) + 2.8rem) var(--notice-room, 1.25rem);
 }
 
 /* The room to spare keeps a hint in sight when the caption above it gains or loses a line. */
@@ -122,6 +122,7 @@
 .struck .thumbnail { position: relative; }
 .struck .thumbnail svg { filter: grayscale(1); opacity: 0.4; }
 .struck .strike { color: var(--cut); }
+.struck.hinted .strike { color: var(--foreground); }
 .struck .strike b { text-decoration: line-through; }
 
 .struck .thumbnail::after {

@@ -2,7 +2,9 @@
 // The notice that nothing can be saved can be read, and is never in the way.
 import assert from "node:assert/strict"
 import { test } from "./lib/chromium.mjs"
-import { expectInSight, focusEach, reach, tabThrough, windowSizes } from "./lib/sight.mjs"
+import {
+  expectInSight, expectRefusedEverywhere, focusEach, reach, tabThrough, windowSizes,
+} from "./lib/sight.mjs"
 
 const words = "Your changes couldn't be saved on this device."
 
@@ -61,19 +63,19 @@ await test("on a phone, the notice can be read, covers no focus, and can be dism
   assert(!(await tab.text("body")).includes(words))
 })
 
-// Each of these meets the notice, and then makes some more presses.
+// The presses that lead to each. By the last, the score, the list and the draft are all unsaved.
 const screens = [
-  ["Strike step 2", []],
-  ["Strike step 2", ["Hint"]],
-  ["Strike this step", ["Rampages"]],
-  ["Copy to the workshop", ["Watch step 9"]],
+  ["Strike step 2"],
+  ["Strike step 2", "Hint"],
+  ["Strike this step", "Rampages"],
+  ["Mirror it", "Strike step 2", "Hint", "Copy to the workshop", "Watch step 9"],
 ]
 
 await test("on any screen, every button can be read, and the notice covers no focus", async tab => {
-  for (const [failing, labels] of screens) {
+  for (const labels of screens) {
     await visitWithStorageFull(tab, "?rampage=1")
     await tab.press("End")
-    for (const label of [failing, ...labels]) await tab.click(label)
+    for (const label of labels) await tab.click(label)
     await tab.expectText("body", words, 2000)
     await expectReadableButtons(tab)
     for (const size of windowSizes) {
@@ -84,16 +86,27 @@ await test("on any screen, every button can be read, and the notice covers no fo
 })
 
 await test("in any window, the notice comes into sight, and not over what was pressed", async tab => {
-  await visitWithStorageFull(tab, "?workshop")
   for (const size of windowSizes) {
     await tab.resize(...size)
     for (const label of ["Record up", "Column 1, row 5: Grass"]) {
+      await visitWithStorageFull(tab, "?workshop")
       await reach(tab, label, "top")
       await tab.press("Enter")
       await tab.expectText("body", words, 2000)
       await expectInSight(tab, "[role=alert]")
       await expectInSight(tab, ":focus")
-      for (const tidying of ["Clear", "Dismiss"]) await tab.click(tidying)
     }
   }
+})
+
+await test("in any window, the notice covers no refusal", async tab => {
+  await visitWithStorageFull(tab, "?rampage=1")
+  for (const step of [1, 2]) await tab.click(`Strike step ${step}`)
+  await tab.press("End")
+  for (const label of ["Strike step 17", "Strike this step"]) {
+    await expectRefusedEverywhere(tab, label, "No strikes left.")
+  }
+
+  await tab.click("Copy to the workshop")
+  await expectRefusedEverywhere(tab, "Record up", "There are thirty steps already.")
 })

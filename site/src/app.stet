@@ -1,5 +1,7 @@
 // The page's layout. game.stet and playhead.stet have its state.
+import browser
 import icons { Icon }
+import notices { Notices }
 import site
 import worker
 import widgets/tooltips
@@ -69,8 +71,18 @@ view Page() {
     if address.is_workshop() { <Workshop/> } else { <Game/> }
     if @is_picking { <Picker on.close={@is_picking = false}/> }
     if @is_helping { <Help on.close={@is_helping = false}/> }
+    // Beside a hint, the footnote has the notices.
+    if game.hint is none or address.is_workshop() {
+      <Notices status class="notices alert" on.mount={uncover_focus()}/>
+    }
     <tooltips.Tooltips/>
   </div>
+}
+
+// A notice floats at the foot of the window, where it may land on the control that was just
+// pressed.
+fn uncover_focus() {
+  if document.active_element is some(focused) { focused.scroll_into_view(block: :nearest) }
 }
 
 view Game() {
