@@ -286,6 +286,26 @@ test "saved strikes that break the rules are dropped" {
   expect moments_with(tab, ".struck") == [7, 8]
 }
 
+test "a saved score that no win could set counts as none, until a win replaces it" {
+  tab = open_game()
+  tab.store(:local, "piglet-progress", `{"best": {"1": ` + each("-4", "0", "3") + `}}`)
+  tab.visit("/")
+  tab.click("Rampages")
+  expect tab.texts(css("#chapter-1 small")) == ["Par 1"] and tab.count(css(".rosette")) == 0
+  expect title(tab) == "1. The Weigh-In"
+  for label in ["Close", "Strike step 3", "Rampages"] { tab.click(label) }
+  expect tab.texts(css("#chapter-1 small")) == ["Par 1, repaired in 1"]
+  expect tab.count(css("#chapter-1 .gold")) == 1
+}
+
+test "a saved score at the allowance still counts" {
+  tab = open_game()
+  tab.store(:local, "piglet-progress", `{"best": {"1": 2}}`)
+  tab.click("Rampages")
+  expect tab.texts(css("#chapter-1 small")) == ["Par 1, repaired in 2"]
+  expect bare_title(tab) == "2. Kick the Bucket"
+}
+
 test "two tabs that play at once both keep their progress" {
   (first, second) = (open_game("/?rampage=1"), open_game("/?rampage=2"))
   first.click("Strike step 3")
