@@ -9,7 +9,7 @@ import ./playhead
 import ./progress { Change, Progress }
 import ./wild { Seed, seed_count }
 
-live saved = storage.slot("piglet-progress", Progress {})
+live saved = storage.slot("piglet-progress", Progress())
 pub live progress = @saved.value
 
 // The address, the title, the story and what's saved all go by this one value.

@@ -1,8 +1,7 @@
 // Shared by the page tests.
-import json
+import json { Json }
 import test_tabs { BrowserTab, css, open_tab }
 import ./grid { Square }
-import ./progress { Progress }
 
 // Opens the page with few frames a second, so that a whole story plays out cheaply.
 pub fn open_game(address: Str = "/") -> BrowserTab {
@@ -11,9 +10,13 @@ pub fn open_game(address: Str = "/") -> BrowserTab {
   tab
 }
 
-pub fn saved_progress(tab: BrowserTab) -> Progress {
+pub data Saved { best: Map<Text, Int>, struck: Map<Text, List<Int>> }
+
+Saved is Json
+
+pub fn saved_progress(tab: BrowserTab) -> Saved {
   text = tab.stored(:local, "piglet-progress") else panic("nothing is saved")
-  json.try_decode<Progress>(text) else panic("what's saved can't be read")
+  json.try_decode<Saved>(text) else panic("what's saved can't be read")
 }
 
 pub fn scores(tab: BrowserTab) -> List<Text> { tab.texts(css(".scoreboard dd")) }

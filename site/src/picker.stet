@@ -102,7 +102,7 @@ view Tile(name: Str, heading: Str, yard: Yard, par: Int, ...button) {
       <Piglet scene={@scene}/>
     </Miniature>
     <b>{heading}</b>
-    if game.progress.best.get(name) is some(best) {
+    if game.progress.best_for(name, par) is some(best) {
       <small>"Par {par}, repaired in {best}"</small>
       <Rosette is_gold={best <= par}/>
     } else {

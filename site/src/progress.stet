@@ -9,16 +9,29 @@ import ./wild { Seed }
 // `best` has the fewest strikes that have repaired a rampage, and `struck` has the present ones.
 // `in_hand` names the rampage in which a step was last struck or restored. If that one is homemade,
 // `title_in_hand` is the title that it had then.
-pub data Progress {
+pub type Progress {
   best: Map<Text, Int> = Map(),
-  struck: Map<Text, List<Int>> = Map(),
-  in_hand: Text? = none,
-  title_in_hand: Text = "",
+  pub readonly struck: Map<Text, List<Int>> = Map(),
+  pub readonly in_hand: Text? = none,
+  pub readonly title_in_hand: Text = "",
 }
 
-Progress is Json
+pub Progress is Json
 
-pub fn Progress.best_for(self, choice: Choice) -> Int? { @best.get(choice.name()) }
+pub fn Progress.new() -> Progress { Progress {} }
+
+// What's saved may have been edited, so this is the only way to read a score.
+pub fn Progress.best_for(self, name: Str, par: Int) -> Int? {
+  claim every score: Int {
+    (result == score) == (@best.get(name) == score and par <= score <= par + 1)
+  }
+
+  @best.get(name)
+}
+
+fn Progress.has_repaired(self, chapter: Int) -> Bool {
+  @best_for(Choice.chapter(chapter).name(), chapters[chapter].par) is not none
+}
 
 pub type Change = strike(step: Int) | restore(step: Int) | restore_all
 
@@ -57,6 +70,13 @@ pub fn Progress.apply(edit self, change: Change, chosen: Chosen) {
       } else {
         identical(@best, old @best)
       }
+  }
+
+  // Whatever was saved before, a win leaves a score that could really have been made.
+  claim if succeeds
+      and @struck.get(name) is some(after)
+      and rampage.recording.is_repaired_by(after) {
+    @best.get(name) is some(now) and rampage.par() <= now <= rampage.allowance
   }
 
   // No other rampage is touched.
@@ -135,14 +155,14 @@ pub fn Progress.open(self, name: Str, title: Str) -> Chosen {
 pub fn Progress.first_unrepaired(self) -> Choice? {
   claim match result {
     some(:chapter(first)) => 0 <= first < chapters.size
-      and @best_for(:chapter(first)) is none
-      and every index in 0..first { @best_for(:chapter(index)) is not none }
+      and not @has_repaired(first)
+      and every index in 0..first { @has_repaired(index) }
     some(:wild(_, _) | :homemade(_, _)) => false
-    none => every index in 0..chapters.size { @best_for(:chapter(index)) is not none }
+    none => every index in 0..chapters.size { @has_repaired(index) }
   }
 
   for index in 0..chapters.size {
-    if @best_for(:chapter(index)) is none { return Choice.chapter(index) }
+    if not @has_repaired(index) { return Choice.chapter(index) }
   }
 
   none
