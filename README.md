@@ -14,6 +14,7 @@ consequences. Leave every egg whole and the piglet on the scale.
   any window from 320 by 320 up. The words last as long as the hint, and cover nothing.
 - There are twelve chapters, and wild rampages that are made up on the spot. Each has an address to
   share. Your strikes and best scores are kept in the browser, and are the same in all of its tabs.
+- A saved score below a rampage's par or above its allowance counts as no score.
 - An address that names a rampage always opens it. Any other opens the rampage in hand, which is the
   one where a step was last struck or restored, in any tab. If there's none, or its present strikes
   repair it, the first chapter that has never been repaired opens, or else chapter 1.
@@ -104,7 +105,8 @@ place of one, except within a single turn.
 | In every turn, every goose goes one square on, or turns round if it meets the fence, the piglet, a thing or a nest, even a smashed one. They go after the piglet, in a fixed order. | laws.stet, yard.stet |
 | Eggs never mend or move. The number of things never changes, no two solid things share a square, and none leaves the yard. | yard.stet |
 | There's a hint until par is made. If the present strikes can't lead to par, it says to restore one, and picks one that's enough by itself if there is one. Otherwise it points to five steps, and asking again names one of them that keeps par in reach. | hints.stet |
-| Saved strikes that the rules allow are picked up again just as they were, and one is lost only by being restored. Striking or restoring touches no other rampage's strikes or score. It never loses a best score or makes it worse, and only a win sets one, to the number of its strikes. | progress.stet |
+| Saved strikes that the rules allow are picked up again just as they were, and one is lost only by being restored. Striking or restoring touches no other rampage's strikes or score. It never loses a real best score or makes it worse, and only a win sets one, to the number of its strikes. | progress.stet |
+| A saved score counts just when it's par or one more, and a win always leaves one from par to the allowance. That the par it's judged by is its own rampage's is only tested for the tiles and the bare address. | progress.stet |
 | The name in a rampage's address reads back as that rampage's, so no two share one. | choice.stet |
 | A rampage's name always opens that rampage, whatever was played last. The strikes and the best score under a name are judged on that name's own rampage. | choice.stet, progress.stet |
 | Every strike or restore puts its rampage in hand, and a refused one changes nothing. With no rampage named, the one in hand opens unless its strikes repair it. Otherwise the first chapter with no best score opens, or else chapter 1. | progress.stet |

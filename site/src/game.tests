@@ -2,6 +2,7 @@
 // in the repaired story step 11 is a bump.
 import random { Rng }
 import test_tabs { BrowserTab, css, wait }
+import ./chapters { chapters }
 import ./page_helpers { has_thing, moments_with, open_game, route, scores, title }
 
 with test_tabs
@@ -180,7 +181,7 @@ test "what's in hand is judged by the strikes that the page would show" {
 
 test "with every chapter repaired, the page opens at the first" {
   tab = open_game()
-  bests = List.filled_by(12, i => "\"{i + 1}\": 4").join(", ")
+  bests = List.filled_by(12, i => "\"{i + 1}\": {chapters[i].par + 1}").join(", ")
   tab.store(:local, "piglet-progress", `{"best": {` + bests + `}}`)
   tab.visit("/")
   tab.click("Rampages")

@@ -1,5 +1,7 @@
 import test_tabs { css }
-import ./page_helpers { bucket_link, good_link, has_thing, listed, moments_with, open_game, title }
+import ./page_helpers {
+  bucket_link, good_link, has_thing, listed, moments_with, open_game, saved_progress, title,
+}
 
 with test_tabs
 
@@ -45,4 +47,14 @@ test "a rampage that's removed stays in hand, and the others stay listed" {
   for label in ["Strike step 1", "Rampages", "Remove Four"] { tab.click(label) }
   tab.visit("/")
   expect title(tab) == "Four" and listed(tab) == ["Homemade Rampage"]
+}
+
+test "a homemade rampage's tile shows only a score that a win could set" {
+  (score, words) = each((1, "Par 2"), (3, "Par 2, repaired in 3"), (4, "Par 2"))
+  tab = open_game(good_link())
+  tab.click("Strike step 1")
+  name = saved_progress(tab).struck.keys()[0]
+  tab.store(:local, "piglet-progress", "\{\"best\": \{\"{name}\": {score}}}")
+  tab.click("Rampages")
+  expect tab.texts(css(".homemade small")) == [words]
 }

@@ -3,6 +3,7 @@ import json { Json }
 import ./attempt { Attempt }
 import ./chapters { chapters }
 import ./choice { Choice, Chosen }
+import ./inventor { spare_strikes }
 import ./story { step_count }
 import ./wild { Seed }
 
@@ -26,7 +27,8 @@ pub fn Progress.best_for(self, name: Str, par: Int) -> Int? {
     (result == score) == (@best.get(name) == score and par <= score <= par + 1)
   }
 
-  @best.get(name)
+  score = try @best.get(name)
+  if par <= score <= par + spare_strikes { score } else { none }
 }
 
 fn Progress.has_repaired(self, chapter: Int) -> Bool {
@@ -57,8 +59,11 @@ pub fn Progress.apply(edit self, change: Change, chosen: Chosen) {
     fails == (change is :strike(step) and not could_be_struck(before + [step], rampage.allowance))
   }
 
-  // A best score is never lost or made worse.
-  claim every other, score in old @best { @best.get(other) is some(now) and now <= score }
+  // A best score is never lost or made worse, unless no win could have set it.
+  claim every other, score in old @best {
+    is_impossible = other == name and not (rampage.par() <= score <= rampage.par() + 1)
+    @best.get(other) is some(now) and (now <= score or is_impossible)
+  }
 
   // Only a win sets one, and its count is the best score unless there was a better one.
   claim if succeeds {
@@ -98,7 +103,8 @@ pub fn Progress.apply(edit self, change: Change, chosen: Chosen) {
   @title_in_hand = chosen.choice.typed_title()
   @struck[key] = attempt.struck
   if attempt.is_won() {
-    @best[key] = min(attempt.struck.size, @best.get(key) else attempt.struck.size)
+    score = attempt.struck.size
+    @best[key] = min(score, @best_for(key, chosen.rampage.par()) else score)
   }
 }
 
