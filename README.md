@@ -70,11 +70,6 @@ consequences. Leave every egg whole and the piglet on the scale.
   the button says so. Such a mirror opens with its own true par. If it has nothing to repair, or no
   repair in 4 strikes or fewer, the note says that and nothing opens.
 
-**A question for the owner:** is that exception what you want? The ticket asks for the same puzzle
-every time. That would take a second order for geese, which a yard doesn't show, so the same yard and
-steps could be two rampages. The older rules were kept: reading order, one rampage for a yard and its
-steps, and a checked repair and a true par for every rampage that opens.
-
 ## Running it
 
 It's written in Stet, whose pages are experimental. It has only been tried in Chromium.
