@@ -42,7 +42,8 @@ consequences. Leave every egg whole and the piglet on the scale.
 - The verdict is the first that applies of: no nest, steps to go, nothing to repair, no repair in 4
   strikes or fewer, and the par with its number of repairs. Only the last enables "Play it" and
   "Copy link". It comes within two seconds of a change, and is never an earlier draft's.
-- Once the page has loaded, the verdict and "Invent steps" work however slow or silent the network is.
+- Once the page has loaded, the verdict and "Invent steps" work however slow or silent the network
+  is.
 - A homemade rampage plays like any other, and "Next" goes where it does after chapter 12. Its title
   has up to 40 characters and is shown as typed. A blank one is "Homemade Rampage".
 - Its address holds the yard, the steps and the title. One that holds no draft that "Play it" would
@@ -76,6 +77,7 @@ It's written in Stet, whose pages are experimental. It has only been tried in Ch
 
     stet run --watch    # serves it at http://127.0.0.1:8080, and needs Node 22.15 or later
     stet test           # runs the tests, some of them in Chromium
+    stet test --scripts # also runs the scripts in test/, which drive the built site in Chromium
     stet prove          # proves the claims
     stet release        # writes the site to site/dist
 
@@ -101,7 +103,7 @@ place of one, except within a single turn.
 | Eggs never mend or move. The number of things never changes, no two solid things share a square, and none leaves the yard. | yard.stet |
 | There's a hint until par is made. If the present strikes can't lead to par, it says to restore one, and picks one that's enough by itself if there is one. Otherwise it points to five steps, and asking again names one of them that keeps par in reach. | hints.stet |
 | Saved strikes that the rules allow are picked up again just as they were, and one is lost only by being restored. Striking or restoring touches no other rampage's strikes or score. It never loses a real best score or makes it worse, and only a win sets one, to the number of its strikes. | progress.stet |
-| A saved score counts just when it's par or one more, and a win always leaves one from par to the allowance. That the par it's judged by is its own rampage's is only tested for the tiles and the bare address. | progress.stet |
+| A saved score counts just when it's par or one more, and a win always leaves one from par to the allowance. That the tiles and the bare address judge it by its own rampage's par is only tested. | progress.stet |
 | The name in a rampage's address reads back as that rampage's, so no two share one. | choice.stet |
 | A rampage's name always opens that rampage, whatever was played last. The strikes and the best score under a name are judged on that name's own rampage. | choice.stet, progress.stet |
 | Every strike or restore puts its rampage in hand, and a refused one changes nothing. With no rampage named, the one in hand opens unless its strikes repair it. Otherwise the first chapter with no best score opens, or else chapter 1. | progress.stet |
@@ -111,6 +113,7 @@ place of one, except within a single turn.
 | A draft has one scale, four geese at most, a post for each gate and thirty steps at most. A piece is refused only for those rules, and then nothing changes. Otherwise it changes just its square, the scale's old one and a replaced post's gates. Editing a step changes just that step. | design.stet |
 | A draft is played with its scale and nests where they were put, and its geese move in reading order. That each other piece is there in play, as the right thing, is only tested. | design.stet |
 | A verdict is never an earlier draft's. | homemade.stet |
+| The compiler checks that the page's code makes no request, and uses a worker only through background.stet. That this does without one whose script is slow is only tested. | app.stet |
 | Invented steps number thirty, have exactly the par that was asked for, differ from the draft's and leave its yard alone. This is checked on every call. That any are found is only tested. | homemade.stet |
 | A mirror has each piece in the opposite column, and left and right swapped in its steps, headings and gates. **Flipping twice gives exactly the first yard and steps.** A mirror is refused only for the verdict's reasons. Copying the yard and steps out of the open rampage is only tested. | design.stet, mirror.stet |
 | **Opening a rampage, a link or a mirror saves nothing.** The compiler checks that it saves no strike or score, and that the press of "Mirror it" saves nothing at all. That opening one leaves the draft and the list in "Rampages" alone is only tested. | app.stet, mirroring.stet |
@@ -123,8 +126,11 @@ The proofs cover the rules, and not the page that uses them. These are only test
   the purple, the flags, the rosettes and the words of a hint. One story in each chapter is read back
   picture by picture, and random strikes, restores and reloads are compared with a plain list, in
   one tab and in two.
-- That each part of the page fits its box in windows from 320 pixels wide, and that a control is in
-  sight when the keyboard reaches it.
+- That each part of the page fits its box in windows from 320 pixels wide.
+- That a control is in sight when the keyboard reaches it, and that a refusal is in sight and covers
+  no control, at sixteen sizes of window. That buttons can be read in light and dark mode, and that
+  the notice that nothing can be saved is out of the way.
+- That the verdict and "Invent steps" come in time when requests are slow or never answered.
 - That a hint and its first step are in sight together and cover no control, at nine sizes of window,
   and that a change to "reduce motion" applies at once.
 - That the page reads a rampage's name from its address, on loading and at Back and Forward, and
@@ -139,15 +145,16 @@ The proofs cover the rules, and not the page that uses them. These are only test
 - That old addresses keep their wild rampages. All twelve yards are pinned, with an address in each.
 - That links which have been sent keep their rampages. Every piece's letter is pinned.
 - The verdict's number of repairs, which is compared with trying every set of steps.
-- That a copy has its rampage's yard and steps, Undo, titles, and what a damaged link opens.
+- That a copy has its rampage's yard and steps, Undo, titles, and what a damaged link opens, wherever
+  its title is cut.
 - The workshop by touch, by keyboard, in two tabs, and in windows from 320 pixels wide.
 - That a mirror is the same puzzle, unless the note about geese shows. Every chapter, sixteen wild
   rampages and random crowded yards with random strikes are compared with theirs, moment by moment.
 - A mirror's title, Back, and "Mirror it" by touch and by keyboard.
 
-Three things were tried only by hand, in Chromium on a desktop. The slowest verdict that could be
+Two things were tried only by hand, in Chromium on a desktop. The slowest verdict that could be
 contrived, for a full yard with four geese and a par of 4, took 0.4 seconds. Mirroring such a
-rampage took 0.7 seconds. A link that the browser won't copy is shown in a field.
+rampage took 0.7 seconds.
 
 The tests check which noise each step makes, and that playing them doesn't fail. Nobody has listened
 to them yet.
@@ -183,7 +190,8 @@ to them yet.
   or the slider, they move there instead.
 - The workshop's refusals are said under the yard, and the page scrolls there if it has to. A title's
   is said under its field. In a window so small that the yard scrolls away, a step's is said under
-  the buttons that asked for it.
+  the buttons that asked for it, or under "Record" for an arrow key. Like H, a key that's refused
+  leaves the focus where it was.
 - Pieces go in the yard as it starts, so choosing or placing one shows the start. The workshop has no
   sound.
 - A verdict or a search runs in a worker, whose script has to be fetched. If that takes over 0.4
@@ -211,9 +219,9 @@ to them yet.
 | The workshop's views | workshop, board, recorder, inventing, sharing, notice |
 | Its drawings | sprites, figures, scenery |
 
-The page uses Stet's look, icons, dialogs, tooltips and shortcuts, and extra/undo for the
-draft. Strikes leave extra/undo, because that goes back through changes in order, while any one strike
-can be restored. The page leaves extra/sortable, because steps are never reordered. A hint is neither
-a toast nor a widgets/floating panel, because those lie over the page, and could cover a step or the
-focus. For the same reason, no refusal is a toast, and the choice of a post isn't a dialog.
-The yard's squares leave widgets/list_keys, which moves along only one axis.
+The page uses Stet's look, icons, dialogs, tooltips and shortcuts, and extra/undo for the draft.
+Strikes leave extra/undo, because that goes back through changes in order, while any one strike can
+be restored. The page leaves extra/sortable, because steps are never reordered. A hint is neither a
+toast nor a widgets/floating panel, because those lie over the page, and could cover a step or the
+focus. For the same reason, no refusal is a toast, and the choice of a post isn't a dialog. The
+yard's squares leave widgets/list_keys, which moves along only one axis.
