@@ -1,6 +1,6 @@
 #!/usr/bin/env node
 // Whatever the workshop refuses, the reason is in sight with what was pressed, and covers nothing.
-import { test } from "./lib/chromium.mjs"
+import { controlCalled, test } from "./lib/chromium.mjs"
 import {
   expectInSight, expectRefusedEverywhere, expectSaid, focusEach, reach, windowSizes,
 } from "./lib/sight.mjs"
@@ -21,6 +21,36 @@ await test("a piece is refused in sight", async tab => {
   await expectRefusedEverywhere(tab, "Column 4, row 3: Scale", "Nothing can replace the scale.")
   await put(tab, "Goose up", [1, 1], [2, 1], [3, 1], [4, 1])
   await expectRefusedEverywhere(tab, grass(7, 5), "There's room for four geese at most.")
+})
+
+// A press by the pointer gives the focus to the whole board, which may scroll the page too.
+async function pointAt(tab, label) {
+  const point = await tab.run((find, label) => {
+    const { x, y, width, height } = find(label).getBoundingClientRect()
+    return { x: x + width / 2, y: y + height / 2, button: "left", clickCount: 1 }
+  }, controlCalled, label)
+
+  for (const type of ["mousePressed", "mouseReleased"]) {
+    await tab.send("Input.dispatchMouseEvent", { type, ...point })
+  }
+}
+
+await test("a piece that's put down by the pointer is refused in sight", async tab => {
+  await tab.visit("?workshop")
+  await put(tab, "Post", [2, 2], [2, 4])
+  await tab.click("Gate")
+  for (const size of windowSizes) {
+    await tab.resize(...size)
+    for (const from of ["top", "foot"]) {
+      await reach(tab, grass(5, 3), from)
+      await pointAt(tab, grass(5, 3))
+      await expectSaid(tab, "A gate needs a post beside it.")
+      await reach(tab, grass(2, 3), from)
+      await pointAt(tab, grass(2, 3))
+      await expectSaid(tab, "Which post?")
+      await expectInSight(tab, ".post-question")
+    }
+  }
 })
 
 await test("a step, a title and a link are refused in sight", async tab => {
