@@ -131,3 +131,25 @@ test "wherever a link is cut in its title, it opens with just the characters tha
   tab.visit(good_link() + "&title=" + whole.percent_encode())
   expect title(tab) == whole
 }
+
+test "an address with spare parts, or with its parts in another order, is put right" {
+  for address in ["/?workshop&rampage=2-500", "/?rampage=2-0500"] {
+    tab = open_game(address)
+    expect title(tab) == "Wild Rampage No. 500" and tab.address() == "/?rampage=2-500"
+  }
+
+  expect title(open_game(good_link() + "&workshop")) == "Workshop"
+  (yard, some(steps)) = good_link()[2..].cut('&') else panic("the link has no steps")
+  tab = open_game("/?title=Ham&{steps}&{yard}")
+  expect title(tab) == "Ham" and tab.address() == good_link() + "&title=Ham"
+}
+
+test "the complaint about a link outlasts a strike, but not a move to another address" {
+  tab = open_game("/?yard=x")
+  tab.click("Strike step 2")
+  expect tab.is_visible(complaint)
+  tab.click("Copy to the workshop")
+  expect not tab.is_visible(complaint)
+  tab.back()
+  expect title(tab) == "1. The Weigh-In" and not tab.is_visible(complaint)
+}

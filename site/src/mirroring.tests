@@ -174,6 +174,16 @@ test "a mirror that can't be played says why, and nothing else changes" {
   expect note(tab) == ""
 }
 
+test "the reason that there's no mirror outlasts a strike, but not a visit to another rampage" {
+  tab = open_game(link_with_geese("UULRU" + "D".repeat(25)))
+  for label in ["Mirror it", "Strike step 9"] { tab.click(label) }
+  expect note(tab)
+    == "The geese meet differently in the mirror, so it can't be played. Nothing to repair."
+  for label in ["Rampages", css("#chapter-1")] { tab.click(label) }
+  tab.back()
+  expect note(tab) == warning
+}
+
 fn expect_playing_in_sight(tab: BrowserTab, height: Int) {
   expect title(tab).starts_with("Mirror of ") and tab.value("Moment") == "1"
   wait(1s)

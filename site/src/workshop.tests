@@ -1,6 +1,8 @@
 import test_tabs { BrowserTab, css, open_blank_tab }
 import ./page_helpers { good_link, is_in_sight, moments_with, open_game, route }
-import ./workshop_helpers { drawn_steps, layout, open_workshop, put, record, square, verdict_in }
+import ./workshop_helpers {
+  copied_link, drawn_steps, layout, open_workshop, put, record, square, verdict_in,
+}
 
 with test_tabs
 
@@ -32,6 +34,38 @@ test "a copy of a wild or a homemade rampage tells the same story" {
   expect moments_with(tab, ".struck").size == struck
   if struck == 0 { tab.click("Strike step 3") }
   expect route(tab) == story
+}
+
+test "a copy of a wild rampage has its cracks, its par and a link of its own" {
+  set_time_limit(2m)
+  tab = open_game("/?rampage=4-999999")
+  expect moments_with(tab, " .smash") == [6, 29]
+  for step in [2, 4, 9, 27] { tab.click("Strike step {step}") }
+  tab.press("end")
+  expect tab.count(css(".banner .gold")) == 1
+  tab.click("Copy to the workshop")
+  expect tab.texts(css(".strip .smash")) == ["6", "29"]
+  expect verdict_in(tab) == "Par 4, with 73 repairs."
+  expect copied_link(tab)
+    == "/?yard=eoooooTooHoHoooHooooeoooSHooWoeoooo&steps=URDRURDDRDLRUUULRDRDRDLLURDLLD"
+}
+
+test "a copy of the highest par has one strike to spare, which wins a blue rosette" {
+  set_time_limit(2m)
+  tab = open_game("/?rampage=12")
+  tab.click("Copy to the workshop")
+  expect verdict_in(tab) == "Par 4, with 56 repairs."
+  tab.click("Play it")
+  for step in [1, 5, 10, 17, 20, 21] { tab.click("Strike step {step}") }
+  expect moments_with(tab, ".struck") == [1, 5, 10, 17, 20]
+  expect tab.is_visible("No strikes left. Restore a step first.")
+  tab.press("end")
+  expect tab.is_visible("Repaired in 5 strikes!") and tab.is_visible("For gold, do it in 4.")
+  tab.reload()
+  tab.click("Rampages")
+  expect tab.texts(css(".homemade small")) == ["Par 4, repaired in 5"]
+  expect tab.attribute(css(".homemade .rosette"), "aria-label") == "Blue rosette"
+  expect tab.texts(css("#chapter-12 small")) == ["Par 4"]
 }
 
 test "Undo brings back the draft that a copy replaced" {
