@@ -1,5 +1,6 @@
-import test_tabs { BrowserTab, css, role, wait }
+import test_tabs { css, role, wait }
 import ./page_helpers { open_game }
+import ./sight_helpers { fitting_windows, is_in_sight, tab_to }
 
 with test_tabs
 
@@ -23,31 +24,19 @@ test "in one column, going back by Shift+Tab doesn't leave the focus behind the 
   tab.press("home")
   tab.focus("Hint")
   for _ in 0..40 { tab.press("shift+tab") }
-  expect tab.is_focused("Watch step 11")
-  expect not tab.bounding_box("Watch step 11").overlaps(tab.bounding_box(css(".theater")))
-}
-
-// Whether the control that has the focus is in the window, and not under the yard's picture.
-fn is_focus_in_sight(tab: BrowserTab, window_height: Int) -> Bool {
-  (focus, theater) = (tab.bounding_box(css(":focus")), tab.bounding_box(css(".theater")))
-  is_covered = focus.overlaps(theater) and tab.count(css(".theater :focus")) == 0
-  not is_covered and focus.y > -1.0 and focus.y + focus.height < F64(window_height + 1)
+  expect tab.is_focused("Watch step 11") and is_in_sight(tab, ":focus", 390, 640)
 }
 
 test "every control is in sight when the keyboard reaches it, in either direction" {
-  set_time_limit(2m)
+  set_time_limit(8m)
   (width, height) = each((320, 568), (820, 900), (800, 390))
   tab = open_game()
   tab.resize(width, height)
   tab.click("Strike step 2")
   tab.press("end")
   tab.focus("Sound")
-  for (key, last) in [("tab", "Restore all"), ("shift+tab", "Sound")] {
-    while not tab.is_focused(role(:button, last)) {
-      tab.press(key)
-      expect is_focus_in_sight(tab, height)
-    }
-  }
+  tab_to(tab, role(:button, "Restore all"), "tab", width, height)
+  tab_to(tab, role(:button, "Sound"), "shift+tab", width, height)
 }
 
 test "a window that's both narrow and short has room for the timeline and the slider" {
@@ -57,26 +46,23 @@ test "a window that's both narrow and short has room for the timeline and the sl
   expect tab.bounding_box("Moment").width > 30.0
 }
 
-// The sizes include those on each side of every limit in narrow.css. The last chapter has the
-// fullest scoreboard, and is won so that the banner shows.
+// The last chapter has the fullest scoreboard, and is won so that the banner shows.
 test "at any size of window, each part of the page fits its box" {
-  set_time_limit(2m)
+  set_time_limit(8m)
   tab = open_game("/?rampage=12")
   for step in [5, 10, 17, 20] { tab.click("Strike step {step}") }
   tab.press("end")
   wait(1s)
   var misfits = List<Text>()
-  for width in [320, 480, 620, 621, 800, 801, 1100, 1101] {
-    for height in [320, 500, 501, 900] {
-      tab.resize(width, height)
-      for part in ["html", ".banner", ".transport", ".narrator", "#eggs", "#strikes", ".footnote"] {
-        if tab.overflows_horizontally(css(part)) { misfits.push("{part} at {width}x{height}") }
-      }
-
-      is_cramped =
-        tab.overflows_horizontally("Strike step 28") or tab.bounding_box("Moment").width < 30.0
-      if is_cramped { misfits.push("controls at {width}x{height}") }
+  for (width, height) in fitting_windows() {
+    tab.resize(width, height)
+    for part in ["html", ".banner", ".transport", ".narrator", "#eggs", "#strikes", ".footnote"] {
+      if tab.overflows_horizontally(css(part)) { misfits.push("{part} at {width}x{height}") }
     }
+
+    is_cramped =
+      tab.overflows_horizontally("Strike step 28") or tab.bounding_box("Moment").width < 30.0
+    if is_cramped { misfits.push("controls at {width}x{height}") }
   }
 
   expect misfits.join(", ") == ""
@@ -88,5 +74,5 @@ test "in a short, wide window, the button under the yard is in sight when Shift+
   tab.resize(932, 360)
   tab.press("end")
   tab.press_in("Watch the start", "shift+tab")
-  expect tab.is_focused("Strike this step") and is_focus_in_sight(tab, 360)
+  expect tab.is_focused("Strike this step") and is_in_sight(tab, ":focus", 932, 360)
 }

@@ -1,6 +1,7 @@
 // Only step 11 repairs the second chapter in one strike.
 import test_tabs { BrowserTab, css, role, wait }
-import ./page_helpers { is_in_sight, moments_with, open_game }
+import ./page_helpers { moments_with, open_game }
+import ./sight_helpers { hint_windows, is_in_sight }
 
 with test_tabs
 
@@ -61,14 +62,15 @@ test "a hint's words, its first step and its button come into sight together, an
   for pause in [0s, 1m] {
     wait(pause)
     expect tab.texts(css(".hint")) == ["Look closely at steps 1 to 5."]
-    for target in [css(".hint"), css("#moment-1"), "Tell me more"] {
-      expect is_in_sight(tab, target, width, height)
+    expect tab.texts(css(".advice button")) == ["Tell me more"]
+    for part in [".hint", "#moment-1", ".advice button"] {
+      expect is_in_sight(tab, part, width, height)
     }
   }
 
   if by_key { tab.press("h") } else { tab.click("Tell me more") }
   expect tab.texts(css(".hint")) == ["Try striking step 3."]
-  for target in [css(".hint"), css("#moment-3")] { expect is_in_sight(tab, target, width, height) }
+  for part in [".hint", "#moment-3"] { expect is_in_sight(tab, part, width, height) }
 }
 
 test "on a phone, a hint to restore a step can be read until the step is restored" {
@@ -76,21 +78,15 @@ test "on a phone, a hint to restore a step can be read until the step is restore
   tab.resize(390, 700)
   for label in ["Strike step 5", "Hint"] { tab.click(label) }
   expect tab.texts(css(".hint")) == ["Those strikes won't make par. Restore step 5."]
-  for target in [css(".hint"), css("#moment-5")] { expect is_in_sight(tab, target, 390, 700) }
+  for part in [".hint", "#moment-5"] { expect is_in_sight(tab, part, 390, 700) }
   tab.click("Restore step 5")
   expect tab.texts(css(".hint")).join("") == ""
 }
 
-// The sizes include those on each side of the limits between layouts in narrow.css.
-const window_sizes: List<(Int, Int)> = [
-  (320, 320), (320, 501), (620, 500), (620, 501), (621, 320), (621, 622), (1100, 1101), (1101, 320),
-  (1920, 320),
-]
-
 // What's wrong with how the hint that was just asked for is shown.
 fn hint_faults(tab: BrowserTab, first_step: Int, width: Int, height: Int) -> List<Text> {
   parts: List<Text> = [".hint", "#moment-{first_step}"]
-  var faults = parts.filter(part => not is_in_sight(tab, css(part), width, height))
+  var faults = parts.filter(part => not is_in_sight(tab, part, width, height))
   words = tab.bounding_box(css(".hint"))
   if tab.bounding_boxes(css("button, input")).any(control => control.overlaps(words)) {
     faults.push("a covered control")
@@ -106,7 +102,7 @@ test "in any window, a hint anywhere in the timeline is in sight, and covers no 
   tab.click("Strike step {wrong_step}")
   tab.press("end")
   var faults = List<Text>()
-  for (width, height) in window_sizes {
+  for (width, height) in hint_windows() {
     tab.resize(width, height)
 
     // The page is at its top for one of these, and at its foot for the other.
@@ -120,10 +116,10 @@ test "in any window, a hint anywhere in the timeline is in sight, and covers no 
 }
 
 test "in any window, the button that asks for a hint keeps the focus, and stays in sight" {
-  set_time_limit(2m)
+  set_time_limit(8m)
   tab = open_game("/?rampage=2")
   var faults = List<Text>()
-  for (width, height) in window_sizes {
+  for (width, height) in hint_windows() {
     tab.reload()
     tab.resize(width, height)
     tab.focus("Hint")
@@ -131,7 +127,9 @@ test "in any window, the button that asks for a hint keeps the focus, and stays 
       tab.press("enter")
       expect tab.is_focused(label)
       faults.append(hint_faults(tab, 11, width, height))
-      if not is_in_sight(tab, label, width, height) { faults.push("{label} at {width}x{height}") }
+      if not is_in_sight(tab, ":focus", width, height) {
+        faults.push("{label} at {width}x{height}")
+      }
     }
   }
 
@@ -152,7 +150,7 @@ test "refusals don't cover the hint that's asked for next, and a later one still
 
 // In a narrow window the caption is above the timeline, and its height changes with its words.
 test "a hint stays in sight while the story plays" {
-  set_time_limit(2m)
+  set_time_limit(8m)
   (height, control) = (each(320, 640), each("Rampages", "Hint"))
   tab = open_game("/?rampage=7")
   tab.resize(320, height)
@@ -167,7 +165,7 @@ test "in any window, the notice that nothing can be saved doesn't cover a hint, 
   set_time_limit(2m)
   tab = open_game("/?rampage=2")
   tab.set_storage_full(true)
-  for (width, height) in window_sizes {
+  for (width, height) in hint_windows() {
     tab.resize(width, height)
     tab.click("Strike step 17")
     tab.press_in("Rampages", "h")

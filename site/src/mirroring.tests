@@ -1,9 +1,10 @@
 // Squares are counted from (0, 0) in the drawings, and from (1, 1) in the workshop.
-import test_tabs { BrowserTab, css, open_blank_tab, open_tab, wait }
+import test_tabs { BrowserTab, css, open_tab, wait }
 import ./grid { Square }
 import ./page_helpers {
-  good_link, has_gate, has_thing, is_in_sight, listed, moments_with, open_game, scores, title,
+  good_link, has_gate, has_thing, listed, moments_with, open_game, open_phone, scores, title,
 }
+import ./sight_helpers { is_in_sight }
 import ./workshop_helpers {
   drawn_steps, layout, make_good_draft, open_workshop, put, record, verdict_in,
 }
@@ -184,39 +185,28 @@ test "the reason that there's no mirror outlasts a strike, but not a visit to an
   expect note(tab) == warning
 }
 
-fn expect_playing_in_sight(tab: BrowserTab, height: Int) {
+fn expect_mirror_playing(tab: BrowserTab) {
   expect title(tab).starts_with("Mirror of ") and tab.value("Moment") == "1"
   wait(1s)
   expect tab.value("Moment") != "1" and tab.is_visible("Pause")
-  for box in tab.bounding_boxes(css(".stage, :focus")) {
-    expect box.y >= 0.0 and box.y + box.height <= F64(height)
-  }
-}
-
-fn open_phone(link: Str) -> BrowserTab {
-  tab = open_blank_tab()
-  tab.add_touch_screen()
-  tab.resize(320, 568)
-  tab.visit(link)
-  tab.set_frame_rate(5)
-  tab
 }
 
 test "on a small phone, a tap opens the mirror, which plays with its yard in sight" {
   set_time_limit(2m)
-  tab = open_phone(each(Text("/?rampage=12"), good_link() + "&title=" + "W".repeat(40)))
+  tab = open_phone(each(Text("/?rampage=12"), good_link() + "&title=" + "W".repeat(40)), 320, 568)
   tab.tap("Watch step 30")
   wait(1s)  // Two taps in one place at once would count as a double press.
   expect not tab.overflows_horizontally(css("html, .spin-offs"))
   tab.tap("Mirror it")
-  expect_playing_in_sight(tab, 568)
+  expect_mirror_playing(tab)
+  for part in [".stage", ":focus"] { expect is_in_sight(tab, part, 320, 568) }
 }
 
 test "on a small phone, the reason that there's no mirror is in sight" {
   set_time_limit(2m)
-  tab = open_phone(link_with_geese("UURRR" + "D".repeat(23) + "RR"))
+  tab = open_phone(link_with_geese("UURRR" + "D".repeat(23) + "RR"), 320, 568)
   tab.tap("Mirror it")
-  expect is_in_sight(tab, css(".mirror-note.refused"), 320, 568)
+  expect is_in_sight(tab, ".mirror-note.refused", 320, 568)
 }
 
 test "on a small laptop, the keyboard alone opens the mirror, and goes on into it" {
@@ -225,9 +215,10 @@ test "on a small laptop, the keyboard alone opens the mirror, and goes on into i
   tab.resize(1366, 650)
   tab.press("end")
   while not tab.is_focused("Mirror it") { tab.press("tab") }
-  expect is_in_sight(tab, "Mirror it", 1366, 650)
+  expect is_in_sight(tab, ":focus", 1366, 650)
   tab.press("enter")
-  expect_playing_in_sight(tab, 650)
+  expect_mirror_playing(tab)
+  for part in [".stage", ":focus"] { expect is_in_sight(tab, part, 1366, 650) }
   tab.press("tab")
   expect tab.is_focused("Pause")
 }

@@ -1,11 +1,21 @@
 // Shared by the page tests.
 import json { Json }
-import test_tabs { BrowserTab, css, open_tab }
+import test_tabs { BrowserTab, css, open_blank_tab, open_tab }
 import ./grid { Square }
 
 // Opens the page with few frames a second, so that a whole story plays out cheaply.
 pub fn open_game(address: Str = "/") -> BrowserTab {
   tab = open_tab(address)
+  tab.set_frame_rate(5)
+  tab
+}
+
+// The same on a touch screen, which has to be there before the page loads.
+pub fn open_phone(address: Str, width: Int, height: Int) -> BrowserTab {
+  tab = open_blank_tab()
+  tab.add_touch_screen()
+  tab.resize(width, height)
+  tab.visit(address)
   tab.set_frame_rate(5)
   tab
 }
@@ -61,16 +71,6 @@ pub fn has_gate(tab: BrowserTab, picture: Str, post: Square, at: Square) -> Bool
 
   place = "translate({post.x * 100 + 50}.0 {post.y * 100 + 50}.0) rotate({degrees}.0)"
   tab.count(css("{picture} [transform='{place}'] > use[href='#gate']")) == 1
-}
-
-// Whether all of an element is in the window, and not under the yard's picture.
-pub fn is_in_sight(tab: BrowserTab, target: Str, width: Int, height: Int) -> Bool {
-  box = tab.bounding_box(target)
-  -1.0 < box.x
-    and box.x + box.width < F64(width + 1)
-    and -1.0 < box.y
-    and box.y + box.height < F64(height + 1)
-    and not tab.bounding_box(css(".theater")).overlaps(box)
 }
 
 pub fn title(tab: BrowserTab) -> Text { tab.texts(css(".story h2")).join("") }

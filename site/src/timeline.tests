@@ -1,6 +1,7 @@
 // The first chapter, traced by hand. Its steps are DLRUUR RRURDL DDRURD DLDLLU UUULDD.
-import test_tabs { BrowserTab, css, open_blank_tab, wait }
-import ./page_helpers { has_thing, is_in_sight, moments_with, open_game, route, scores, square_of }
+import test_tabs { BrowserTab, css, wait }
+import ./page_helpers { has_thing, moments_with, open_game, open_phone, route, scores, square_of }
+import ./sight_helpers { is_in_sight }
 
 with test_tabs
 
@@ -136,18 +137,14 @@ test "a story rejoins the old one though two bales have swapped squares" {
 test "on a phone, a refused strike is said once, and a step can be restored at once" {
   set_time_limit(2m)
   (width, height) = each((390, 700), (320, 568))
-  tab = open_blank_tab()
-  tab.add_touch_screen()
-  tab.resize(width, height)
-  tab.visit("/?rampage=1")
-  tab.set_frame_rate(5)
+  tab = open_phone("/?rampage=1", width, height)
   for step in [1, 2, 3, 3, 3] { tab.tap("Strike step {step}") }
   words = css("p", text: "No strikes left. Restore a step first.")
   for button in ["Restore step 1", "Restore step 2", "Strike step 3"] {
     expect not tab.bounding_boxes(words).any(box => box.overlaps(tab.bounding_box(button)))
   }
 
-  expect tab.count(words) == 1 and is_in_sight(tab, words, width, height)
+  expect tab.count(words) == 1 and is_in_sight(tab, "#refusal", width, height)
   tab.tap("Restore step 1")
   expect moments_with(tab, ".struck") == [2] and tab.count(words) == 0
 }

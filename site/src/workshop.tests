@@ -1,5 +1,6 @@
-import test_tabs { BrowserTab, css, open_blank_tab }
-import ./page_helpers { good_link, is_in_sight, moments_with, open_game, route }
+import test_tabs { BrowserTab, css }
+import ./page_helpers { good_link, moments_with, open_game, open_phone, route }
+import ./sight_helpers { fitting_windows, is_in_sight, tab_to }
 import ./workshop_helpers {
   copied_link, drawn_steps, layout, open_workshop, put, record, square, verdict_in,
 }
@@ -81,19 +82,10 @@ test "Undo brings back the draft that a copy replaced" {
     and tab.value("Title") == "Ham"
 }
 
-fn is_yard_in_sight(tab: BrowserTab, height: Int) -> Bool {
-  yard = tab.bounding_box(css(".squares"))
-  yard.y >= 0.0 and yard.y + yard.height <= F64(height)
-}
-
 test "on a phone, the yard is in sight while a piece is placed and while a step is recorded" {
   set_time_limit(2m)
   (width, height) = each((390, 700), (320, 568))
-  tab = open_blank_tab()
-  tab.add_touch_screen()
-  tab.resize(width, height)
-  tab.visit("/?workshop")
-  tab.set_frame_rate(5)
+  tab = open_phone("/?workshop", width, height)
   for target in [
     Text("Goose left"),
     square(1, 1),
@@ -111,7 +103,7 @@ test "on a phone, the yard is in sight while a piece is placed and while a step 
     "Title",
   ] {
     tab.tap(target)
-    expect is_yard_in_sight(tab, height)
+    expect is_in_sight(tab, ".squares", width, height)
   }
 
   expect layout(tab) == "Goose left 1,1, Post 5,2, Scale 4,3, Gate 5,3, Post 5,4"
@@ -120,21 +112,10 @@ test "on a phone, the yard is in sight while a piece is placed and while a step 
 
 test "on a phone held sideways, a refusal is in sight" {
   set_time_limit(2m)
-  tab = open_blank_tab()
-  tab.add_touch_screen()
-  tab.resize(844, 390)
-  tab.visit("/?workshop")
+  tab = open_phone("/?workshop", 844, 390)
   for target in [Text("Gate"), square(5, 3)] { tab.tap(target) }
-  words = tab.bounding_box(css("p", text: "A gate needs a post beside it."))
-  expect words.y >= 0.0 and words.y + words.height <= 390.0
-}
-
-// Goes to a control by Tab or Shift+Tab, and each one on the way has to be in sight.
-fn reach(tab: BrowserTab, target: Str, key: Str = "tab", width: Int = 1366, height: Int = 650) {
-  while not tab.is_focused(target) {
-    tab.press(key)
-    expect tab.count(css(".theater :focus")) == 1 or is_in_sight(tab, css(":focus"), width, height)
-  }
+  expect tab.texts(css(".remark .notice")) == ["A gate needs a post beside it."]
+  expect is_in_sight(tab, ".remark .notice", 844, 390)
 }
 
 fn use_keys(tab: BrowserTab, keys: Str) {
@@ -143,26 +124,27 @@ fn use_keys(tab: BrowserTab, keys: Str) {
 
 test "on a small laptop, a rampage is made and won by the keyboard alone" {
   set_time_limit(2m)
+  (width, height) = (1366, 650)
   tab = open_game()
-  tab.resize(1366, 650)
+  tab.resize(width, height)
   tab.press_in("Rampages", "enter")
   while not tab.is_focused("Workshop") { tab.press("tab") }
   tab.press("enter")
-  reach(tab, square(4, 3))
+  tab_to(tab, square(4, 3), "tab", width, height)
   use_keys(tab, "right right enter right enter")
-  reach(tab, "Bucket")
+  tab_to(tab, "Bucket", "tab", width, height)
   tab.press("enter")
-  reach(tab, square(7, 3), "shift+tab")
+  tab_to(tab, square(7, 3), "shift+tab", width, height)
   use_keys(tab, "left left enter tab")
   record(tab, "UD".repeat(15))
   expect verdict_in(tab) == "Nothing to repair."
-  reach(tab, "Moment")
-  reach(tab, "Change step 30 to left")
+  tab_to(tab, "Moment", "tab", width, height)
+  tab_to(tab, "Change step 30 to left", "tab", width, height)
   use_keys(tab, "enter shift+tab left")
-  reach(tab, "Change step 29 to right")
+  tab_to(tab, "Change step 29 to right", "tab", width, height)
   tab.press("enter")
-  expect verdict_in(tab) == "Par 2, with 1 repair." and is_yard_in_sight(tab, 650)
-  reach(tab, "Play it")
+  expect verdict_in(tab) == "Par 2, with 1 repair." and is_in_sight(tab, ".squares", width, height)
+  tab_to(tab, "Play it", "tab", width, height)
   use_keys(tab, "enter end x left x end")
   expect tab.address() == good_link() and tab.count(css(".banner .gold")) == 1
 }
@@ -176,8 +158,8 @@ test "in a small window, each of the workshop's controls is in sight when the ke
   tab.type("Moment", "30")
   expect verdict_in(tab) == "Par 1, with 4 repairs."
   tab.focus("Clear")
-  reach(tab, "Copy link", "tab", width, height)
-  reach(tab, "Clear", "shift+tab", width, height)
+  tab_to(tab, "Copy link", "tab", width, height)
+  tab_to(tab, "Clear", "shift+tab", width, height)
 }
 
 test "at any size of window, the workshop fits, and its buttons lie on their squares" {
@@ -187,21 +169,19 @@ test "at any size of window, the workshop fits, and its buttons lie on their squ
   for (column, row) in [(6, 2), (5, 3), (7, 3), (6, 4)] { put(tab, "Post", column, row) }
   put(tab, "Gate", 6, 3)
   var misfits = List<Text>()
-  for width in [320, 620, 621, 801, 1101] {
-    for height in [320, 501, 900] {
-      tab.resize(width, height)
-      if tab.overflows_horizontally(css("html, .theater, .bench section, .strip li")) {
-        misfits.push("{width}x{height}")
-      }
-
-      lawn = tab.bounding_box(css(".stage [fill='url(#lawn)']"))
-      squares = tab.bounding_box(css(".squares"))
-      gap = (lawn.x - squares.x).abs()
-        + (lawn.y - squares.y).abs()
-        + (lawn.width - squares.width).abs()
-        + (lawn.height - squares.height).abs()
-      if gap > 2.0 or squares.width < 7.0 * 24.0 { misfits.push("squares at {width}x{height}") }
+  for (width, height) in fitting_windows() {
+    tab.resize(width, height)
+    if tab.overflows_horizontally(css("html, .theater, .bench section, .strip li")) {
+      misfits.push("{width}x{height}")
     }
+
+    lawn = tab.bounding_box(css(".stage [fill='url(#lawn)']"))
+    squares = tab.bounding_box(css(".squares"))
+    gap = (lawn.x - squares.x).abs()
+      + (lawn.y - squares.y).abs()
+      + (lawn.width - squares.width).abs()
+      + (lawn.height - squares.height).abs()
+    if gap > 2.0 or squares.width < 7.0 * 24.0 { misfits.push("squares at {width}x{height}") }
   }
 
   expect misfits.join(", ") == ""

@@ -1,11 +1,10 @@
-// What it means for something to be in sight.
+// What it means for something to be in sight. The page tests have site/src/sight_helpers.tests.
 import { controlCalled } from "./chromium.mjs"
+import sizes from "./window_sizes.json" with { type: "json" }
 
-// These are on each side of the limits between layouts in narrow.css, or are from bug reports.
 export const windowSizes = [
-  [320, 320], [320, 480], [620, 500], [621, 501], [683, 325], [915, 340], [1101, 320], [1101, 560],
-  [1280, 500], [1366, 650], [320, 320, "touch"], [320, 501, "touch"], [390, 700, "touch"],
-  [621, 320, "touch"], [801, 501, "touch"], [844, 390, "touch"],
+  ...sizes.controls_by_mouse,
+  ...sizes.controls_by_touch.map(size => [...size, "touch"]),
 ]
 
 // This runs in the page. All of the element has to be in the window, with nothing over it.
