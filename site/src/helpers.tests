@@ -5,6 +5,8 @@ import ./plan
 import ./story { Recording }
 import ./yard { Kind, Yard }
 
+pub type StepNumber = Int where 1 <= it <= 30
+
 // Makes a yard from the top left corner of its plan. The rest of it is bare.
 pub fn yard_from(corner: [Str]) -> Yard {
   var lines = List<Text>()

@@ -1,6 +1,5 @@
 import ./chapters { chapters }
-
-type StepNumber = Int where 1 <= it <= 30
+import ./helpers { StepNumber }
 
 expect Hint.nudge(each(6, 8, 10)).span() == (6, 10)
 expect Hint.nudge(30).span() == (26, 30)

@@ -2,7 +2,7 @@ import random
 import ./chapters { chapters }
 import ./design { Piece, square_count }
 import ./grid { Direction }
-import ./helpers { design_from, in_bucket_yard, sketch }
+import ./helpers { StepNumber, design_from, in_bucket_yard, sketch }
 import ./story { Recording, step_count }
 import ./wild { Seed }
 
@@ -67,11 +67,9 @@ fn recording_of(design: Design) -> Recording {
   Recording { start: design.yard(), steps: design.steps }
 }
 
-type Step = Int where 1 <= it <= step_count
-
 test "any strikes tell the same story in the mirror, unless it's known that they may not" (
   seed: Seed,
-  struck: List<Step>,
+  struck: List<StepNumber>,
 ) {
   design = crowded(seed)
   expect may_play_differently(design.yard())

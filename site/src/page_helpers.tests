@@ -90,3 +90,13 @@ pub fn listed(tab: BrowserTab) -> List<Text> {
   tab.click("Close")
   titles
 }
+
+// What a new tab opens at an address that names no rampage. Opening it must save nothing.
+pub fn bare_title(other: BrowserTab, address: Str = "/") -> Text {
+  before = other.stored(:local, "piglet-progress")
+  tab = open_game(address)
+  opened = title(tab)
+  tab.close()
+  expect other.stored(:local, "piglet-progress") == before
+  opened
+}

@@ -1,6 +1,4 @@
-import ./helpers { busy_yard, recording_from, sketch }
-
-type StepNumber = Int where 1 <= it <= step_count
+import ./helpers { StepNumber, busy_yard, recording_from, sketch }
 
 test "later steps replay from a different square, and push different things" {
   recording = recording_from(["S . H . e", ". b e"], "RDURR")
