@@ -38,11 +38,11 @@
   main { --sticky-yard: calc(37dvh + 4.5rem); }
   .narrator > *, .history button { scroll-margin-top: var(--sticky-yard); }
   .moment { scroll-margin-top: calc(37dvh + 6.5rem); }
-  .bench :is(button, input, select, .notice) { scroll-margin-top: calc(37dvh + var(--under-yard, 7.5rem)); }
+  .bench :is(button, input, select, .refusal) { scroll-margin-top: calc(37dvh + var(--under-yard, 7.5rem)); }
   .workshop:has(.post-question) { --under-yard: 10.5rem; }
 
-  .page > .notices { max-width: calc(100% - 1.5rem); }
-  .page:has(> .notices) .story * { scroll-margin-bottom: var(--notice-room); }
+  .page > .save-warning { max-width: calc(100% - 1.5rem); }
+  .page:has(> .save-warning) .story * { scroll-margin-bottom: var(--save-warning-room); }
 }
 
 @media (max-width: 620px) {
@@ -84,11 +84,11 @@
 }
 
 /* There's no room here for the yard and the timeline at once, so they scroll together.
-   notice.stet asks about the same size. */
+   refusals.stet asks about the same size. */
 @media (max-height: 500px) and (max-width: 620px) {
   .theater { position: static; }
   .proscenium { width: 100%; }
   main { --sticky-yard: 0px; }
-  .bench :is(button, input, select, .notice) { scroll-margin-top: 0; }
+  .bench :is(button, input, select, .refusal) { scroll-margin-top: 0; }
   .moment { scroll-margin-top: 2.5rem; }
 }

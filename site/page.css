@@ -9,6 +9,7 @@ button:not(.primary, .ghost, .plain, :disabled):hover { border-color: var(--prim
 .masthead h1 { margin: 0; font-size: 1.7rem; white-space: nowrap; }
 .masthead p { flex: 1; margin: 0.3rem 0.5rem 0; color: var(--muted-foreground); }
 
+.refusal { margin: 0; color: var(--cut); font-weight: 700; }
 .broken-link { margin: 0 0 0.6rem; border: 2px solid var(--gold); font-weight: 600; }
 
 /* The yard's column is narrow enough for its picture and controls to fit the window's height. */
@@ -37,7 +38,7 @@ main {
 .narrator { display: flex; align-items: center; gap: 0.6rem; min-height: 3rem; }
 .caption { display: flex; flex: 1; gap: 0.6rem; align-items: baseline; margin: 0; }
 .caption b { flex: none; min-width: 3.6rem; }
-#refusal { flex: 1; margin: 0; font-size: 0.85rem; line-height: 1.15; color: var(--cut); font-weight: 700; }
+#strike-refusal { flex: 1; font-size: 0.85rem; line-height: 1.15; }
 .strike-this { flex: none; min-width: 10.5rem; }
 
 .scoreboard { display: grid; grid-template-columns: repeat(3, auto); gap: 0.5rem; margin: 0; }
@@ -51,9 +52,9 @@ main {
 .pips .used { background: none; color: var(--muted-foreground); outline: 1px dashed; outline-offset: -1px; opacity: 0.6; }
 .pips svg { width: 0.85rem; height: 0.85rem; }
 
-/* A notice keeps to the second column, since the yard's can't be scrolled out from under it. Whatever
-   else is scrolled to stops short of it. */
-.page > .notices {
+/* The warning that nothing can be saved keeps to the second column, since the yard's can't be scrolled
+   out from under it. Whatever else is scrolled to stops short of it. */
+.page > .save-warning {
   position: fixed;
   z-index: 2;
   inset: auto 0.75rem 0.5rem auto;
@@ -66,7 +67,7 @@ main {
   color: var(--background);
 }
 
-.notices > * { display: flex; align-items: center; justify-content: space-between; gap: 0.6rem; }
-.notices button { flex: none; }
-.page:has(> .notices) { --notice-room: 5rem; padding-bottom: var(--notice-room); }
-.page:has(> .notices) :is(.history, .bench) * { scroll-margin-bottom: var(--notice-room); }
+.save-warning > * { display: flex; align-items: center; justify-content: space-between; gap: 0.6rem; }
+.save-warning button { flex: none; }
+.page:has(> .save-warning) { --save-warning-room: 5rem; padding-bottom: var(--save-warning-room); }
+.page:has(> .save-warning) :is(.history, .bench) * { scroll-margin-bottom: var(--save-warning-room); }

@@ -26,7 +26,7 @@
 .hinted ~ li, .hinting > * { order: 1; }
 .hinting .remarks { grid-column: 2 / -1; grid-row: auto; align-self: center; }
 .hinting .restore-all { grid-column: 2 / -1; justify-self: start; margin-inline-start: 0.5rem; }
-.hinting .notices { order: 0; grid-column: 1 / -1; }
+.hinting .save-warning { order: 0; grid-column: 1 / -1; }
 .hinting .advice button { flex: none; }
 
 .hinting .advice {
@@ -43,12 +43,12 @@
 /* A refusal takes a row in the same way, under its step, whose scissors come into sight with it. */
 .refused-step { grid-column: 1 / -1; margin: 0; }
 
-.refused-step #refusal {
+.refused-step #strike-refusal {
   padding: 0.4rem 0.6rem;
   border: 2px solid;
   border-radius: var(--radius);
   background: var(--leaf);
-  scroll-margin-block: calc(var(--sticky-yard, 0px) + 2.8rem) var(--notice-room, 1.25rem);
+  scroll-margin-block: calc(var(--sticky-yard, 0px) + 2.8rem) var(--save-warning-room, 1.25rem);
 }
 
 /* The room to spare keeps a hint in sight when the caption above it gains or loses a line. */

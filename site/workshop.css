@@ -1,8 +1,8 @@
 .spin-offs { display: flex; flex-wrap: wrap; justify-content: end; gap: 0 0.25rem; }
 .spin-offs button { padding-inline: 0.5rem; }
-.mirror-note { flex-basis: 100%; margin: 0; font-size: 0.85rem; text-align: end; color: var(--muted-foreground); }
+.mirror-note { flex-basis: 100%; margin: 0; font-size: 0.85rem; text-align: end; }
 .mirror-note:not(:empty) { margin-bottom: 0.4rem; }
-.mirror-note.refused { color: var(--cut); font-weight: 700; }
+.mirror-note:not(.refusal) { color: var(--muted-foreground); }
 
 .workshop .story hgroup { min-height: 0; }
 .workshop .proscenium { outline: none; }
@@ -27,11 +27,11 @@
 /* This keeps its height, so that nothing moves under a finger when its words change. */
 .remark { min-height: 2.4rem; font-size: 0.9rem; line-height: 1.25; }
 .remark p { margin: 0; }
-.notice { flex-basis: 100%; margin: 0; font-size: 0.9rem; line-height: 1.25; color: var(--cut); font-weight: 700; }
-.notice, .post-question { scroll-margin-bottom: 0.5rem; }
+.workshop .refusal { flex-basis: 100%; font-size: 0.9rem; line-height: 1.25; }
+.workshop .refusal, .post-question { scroll-margin-bottom: 0.5rem; }
 
 /* An empty one takes no room, but stays for a screen reader to watch. */
-.notice:empty { position: absolute; }
+.workshop .refusal:empty { position: absolute; }
 .post-question { display: flex; flex-wrap: wrap; align-items: center; gap: 0.25rem; }
 
 .bench { display: grid; grid-template-columns: minmax(0, 1fr); gap: 0.5rem; }

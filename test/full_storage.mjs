@@ -1,5 +1,5 @@
 #!/usr/bin/env node
-// The notice that nothing can be saved can be read, and is never in the way.
+// The warning that nothing can be saved can be read, and is never in the way.
 import assert from "node:assert/strict"
 import { test } from "./lib/chromium.mjs"
 import {
@@ -50,7 +50,7 @@ async function expectReadableButtons(tab) {
   }
 }
 
-await test("on a phone, the notice can be read, covers no focus, and can be dismissed", async tab => {
+await test("on a phone, the warning can be read, covers no focus, and can be dismissed", async tab => {
   await tab.resize(390, 700)
   await visitWithStorageFull(tab, "?rampage=1")
   await reach(tab, "Strike step 2", "top")
@@ -71,7 +71,7 @@ const screens = [
   ["Mirror it", "Strike step 2", "Hint", "Copy to the workshop", "Watch step 9"],
 ]
 
-await test("on any screen, every button can be read, and the notice covers no focus", async tab => {
+await test("on any screen, every button can be read, and the warning covers no focus", async tab => {
   for (const labels of screens) {
     await visitWithStorageFull(tab, "?rampage=1")
     await tab.press("End")
@@ -85,7 +85,7 @@ await test("on any screen, every button can be read, and the notice covers no fo
   }
 })
 
-await test("in any window, the notice comes into sight, and not over what was pressed", async tab => {
+await test("in any window, the warning comes into sight, and not over what was pressed", async tab => {
   for (const size of windowSizes) {
     await tab.resize(...size)
     for (const label of ["Record up", "Column 1, row 5: Grass"]) {
@@ -99,7 +99,7 @@ await test("in any window, the notice comes into sight, and not over what was pr
   }
 })
 
-await test("in any window, the notice covers no refusal", async tab => {
+await test("in any window, the warning covers no refusal", async tab => {
   await visitWithStorageFull(tab, "?rampage=1")
   for (const step of [1, 2]) await tab.click(`Strike step ${step}`)
   await tab.press("End")

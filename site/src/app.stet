@@ -1,13 +1,11 @@
 // The page's layout. game.stet and playhead.stet have its state.
-import browser
 import icons { Icon }
-import notices { Notices }
 import site
 import worker
 import widgets/tooltips
 import ./address
 import ./background
-import ./controls { Caption, Refusal, StrikeButton, Transport }
+import ./controls { Caption, StrikeButton, Transport }
 import ./footnote { Footnote }
 import ./game
 import ./help { Help }
@@ -16,7 +14,9 @@ import ./listing
 import ./mirroring { MirrorButton }
 import ./picker { Picker }
 import ./playhead
+import ./refusals { RefusalLine }
 import ./rosette { Banner }
+import ./save_warning { SaveWarning }
 import ./scoreboard { Badge, Scoreboard }
 import ./sharing
 import ./speaker { SoundButton }
@@ -71,18 +71,10 @@ view Page() {
     if address.is_workshop() { <Workshop/> } else { <Game/> }
     if @is_picking { <Picker on.close={@is_picking = false}/> }
     if @is_helping { <Help on.close={@is_helping = false}/> }
-    // Beside a hint, the footnote has the notices.
-    if game.hint is none or address.is_workshop() {
-      <Notices status class="notices alert" on.mount={uncover_focus()}/>
-    }
+    // Beside a hint, the footnote has the warning.
+    if game.hint is none or address.is_workshop() { <SaveWarning is_floating/> }
     <tooltips.Tooltips/>
   </div>
-}
-
-// A notice floats at the foot of the window, where it may land on the control that was just
-// pressed.
-fn uncover_focus() {
-  if document.active_element is some(focused) { focused.scroll_into_view(block: :nearest) }
 }
 
 view Game() {
@@ -104,7 +96,7 @@ view Game() {
         <Transport/>
       </div>
       <div class="narrator">
-        if game.refused_at == :caption { <Refusal/> } else { <Caption/> }
+        if refusals.is_said(:in_caption) { <RefusalLine at={:in_caption}/> } else { <Caption/> }
         <StrikeButton/>
       </div>
     </section>

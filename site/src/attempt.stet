@@ -4,7 +4,7 @@ import ./rampage { Rampage }
 import ./story { Frame, frame_at, same_strikes_same_frame, step_count }
 import ./yard { Thing }
 
-pub type Refusal = no_such_step | already_struck | no_strikes_left
+pub type StrikeError = no_such_step | already_struck | no_strikes_left
 
 pub type Attempt {
   pub readonly rampage: Rampage,
@@ -40,9 +40,9 @@ pub fn Attempt.strike(edit self, step: Int) {
   claim if fails { identical(self, old self) } else { @struck == old @struck + [step] }
   claim identical(@rampage, old @rampage)
 
-  if not (1 <= step <= step_count) { fail Refusal.no_such_step }
-  if @struck.has(step) { fail Refusal.already_struck }
-  if @strikes_left() == 0 { fail Refusal.no_strikes_left }
+  if not (1 <= step <= step_count) { fail StrikeError.no_such_step }
+  if @struck.has(step) { fail StrikeError.already_struck }
+  if @strikes_left() == 0 { fail StrikeError.no_strikes_left }
   @struck.push(step)
   @frames = @rampage.recording.replay(@struck)
 }

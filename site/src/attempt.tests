@@ -18,11 +18,11 @@ test "striking the right step wins, and restoring it loses again" {
 test "a step can't be struck twice, out of range, or beyond the allowance" {
   var attempt = small_attempt()
   attempt.strike(5)
-  expect attempt.strike(5) fails Refusal.already_struck
-  expect attempt.strike(0) fails Refusal.no_such_step
-  expect attempt.strike(31) fails Refusal.no_such_step
+  expect attempt.strike(5) fails StrikeError.already_struck
+  expect attempt.strike(0) fails StrikeError.no_such_step
+  expect attempt.strike(31) fails StrikeError.no_such_step
   attempt.strike(30)
-  expect attempt.strike(1) fails Refusal.no_strikes_left
+  expect attempt.strike(1) fails StrikeError.no_strikes_left
   expect attempt.struck == [5, 30] and attempt.strikes_left() == 0
 }
 

@@ -2,8 +2,8 @@
 import ./address
 import ./design { Piece, Spot, spot_beside, square_at, square_count }
 import ./grid { Direction }
-import ./notice
 import ./playhead
+import ./refusals
 import ./stage { Stage }
 import ./workbench
 
@@ -109,7 +109,7 @@ fn press(spot: Spot) {
   // A gate that has no post, or that's on the scale, is left for the rules to refuse.
   sides = design.post_sides(spot)
   if sides.size > 1 and design.pieces[spot] != :scale {
-    notice.clear()
+    refusals.withdraw(:draft)
     playhead.jump_to(0)
     @waiting_gate = spot
     Window.scroll_into_view("post-question")

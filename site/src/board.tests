@@ -1,6 +1,6 @@
 import test_tabs { css }
 import ./page_helpers { has_thing, open_game, title }
-import ./workshop_helpers { layout, notice, open_workshop, put, square }
+import ./workshop_helpers { layout, open_workshop, put, refusal_in, square }
 
 with test_tabs
 
@@ -31,15 +31,15 @@ test "each piece replaces what's there, is drawn, and survives a reload" {
 test "a refusal says why, and changes nothing" {
   tab = open_workshop()
   put(tab, "Gate", 5, 3)
-  expect notice(tab) == "A gate needs a post beside it."
+  expect refusal_in(tab) == "A gate needs a post beside it."
   put(tab, "Bale", 4, 3)
-  expect notice(tab) == "Nothing can replace the scale. Move it first."
+  expect refusal_in(tab) == "Nothing can replace the scale. Move it first."
   expect layout(tab) == "Scale 4,3" and tab.is_disabled("Undo")
   for i, way in ["up", "right", "down", "left", "up"] { put(tab, "Goose {way}", i + 1, 1) }
-  expect notice(tab) == "There's room for four geese at most."
+  expect refusal_in(tab) == "There's room for four geese at most."
   expect layout(tab) == "Goose up 1,1, Goose right 2,1, Goose down 3,1, Goose left 4,1, Scale 4,3"
   put(tab, "Goose up", 4, 1)
-  expect notice(tab) == ""
+  expect refusal_in(tab) == ""
 }
 
 test "the maker chooses a gate's post, and one Undo brings back a post with its gate" {

@@ -66,16 +66,12 @@ pub view Caption() {
   </p>
 }
 
-pub view Refusal() {
-  <p id="refusal" role="alert">"No strikes left. Restore a step first."</p>
-}
-
 // Strikes or restores the step that's showing.
 pub view StrikeButton() {
   <button
     class="strike-this"
     disabled={playhead.moment == 0}
-    on.click={game.toggle(playhead.moment, is_by_caption: true)}
+    on.click={game.toggle(playhead.moment, :in_caption)}
   >
     if game.is_struck(playhead.moment) {
       <Icon name={icons.undo_2}/>

@@ -36,7 +36,7 @@ pub type Piece =
   | gate(post_side: Direction)
   | goose(heading: Direction)
 
-pub type Refusal = on_the_scale | no_post | too_many_geese | too_many_steps | no_such_step
+pub type EditError = on_the_scale | no_post | too_many_geese | too_many_steps | no_such_step
 
 // There's a piece for each square, so the order of building leaves no trace.
 pub type Design { pub readonly pieces: List<Piece>, pub readonly steps: List<Direction> }
@@ -128,11 +128,11 @@ pub fn Design.place(edit self, piece: Piece, spot: Spot) {
     }
   }
 
-  if @pieces[spot] == :scale and piece != :scale { fail Refusal.on_the_scale }
-  if is_loose_gate(@pieces, spot, piece) { fail Refusal.no_post }
+  if @pieces[spot] == :scale and piece != :scale { fail EditError.on_the_scale }
+  if is_loose_gate(@pieces, spot, piece) { fail EditError.no_post }
   is_new_goose = piece is :goose(_) and @pieces[spot] is not :goose(_)
   if is_new_goose and @pieces.count(other => other is :goose(_)) == most_geese {
-    fail Refusal.too_many_geese
+    fail EditError.too_many_geese
   }
 
   var pieces = copy @pieces
@@ -160,8 +160,8 @@ pub fn Design.insert_step(edit self, number: Int, direction: Direction) {
   claim @steps
     == if fails { before } else { before[..number - 1] + [direction] + before[number - 1..] }
 
-  if @steps.size == step_count { fail Refusal.too_many_steps }
-  if not (1 <= number <= @steps.size + 1) { fail Refusal.no_such_step }
+  if @steps.size == step_count { fail EditError.too_many_steps }
+  if not (1 <= number <= @steps.size + 1) { fail EditError.no_such_step }
   @steps.insert(number - 1, direction)
 }
 
@@ -170,7 +170,7 @@ pub fn Design.change_step(edit self, number: Int, direction: Direction) {
   claim @pieces == old @pieces
   claim @steps == if fails { old @steps } else { (old @steps).with_item_at(number - 1, direction) }
 
-  if not (1 <= number <= @steps.size) { fail Refusal.no_such_step }
+  if not (1 <= number <= @steps.size) { fail EditError.no_such_step }
   @steps[number - 1] = direction
 }
 
@@ -179,7 +179,7 @@ pub fn Design.remove_step(edit self, number: Int) {
   claim @pieces == old @pieces
   claim @steps == if fails { old @steps } else { (old @steps).without(number - 1) }
 
-  if not (1 <= number <= @steps.size) { fail Refusal.no_such_step }
+  if not (1 <= number <= @steps.size) { fail EditError.no_such_step }
   _ = @steps.remove(number - 1)
 }
 

@@ -34,14 +34,14 @@ test "each piece stands where it's put, and the things are in reading order" {
 test "the scale moves onto anything, and nothing replaces it" {
   var design = built([(:post, 0), (:gate(:left), 1), (:scale, 0)])
   expect design.yard() == yard_from(["S"])
-  expect design.place(each(Piece.grass, Piece.bale), 0) fails Refusal.on_the_scale
+  expect design.place(each(Piece.grass, Piece.bale), 0) fails EditError.on_the_scale
 }
 
 test "a gate needs its post, and not one at the other end of the next row" {
   var design = built([(:post, 7)])
   expect design.post_sides(6) == [] and design.post_sides(0) == [:down]
-  expect design.place(:gate(:right), 6) fails Refusal.no_post
-  expect design.place(:gate(:right), 0) fails Refusal.no_post
+  expect design.place(:gate(:right), 6) fails EditError.no_post
+  expect design.place(:gate(:right), 0) fails EditError.no_post
 }
 
 test "replacing a post removes just its own gates, unless that's with a post" {
@@ -56,7 +56,7 @@ test "replacing a post removes just its own gates, unless that's with a post" {
 
 test "a fifth goose is refused, but one of the four can be turned" {
   var design = built([0, 1, 2, 3].map(spot => (Piece.goose(:up), Spot(spot))))
-  expect design.place(:goose(:up), 4) fails Refusal.too_many_geese
+  expect design.place(:goose(:up), 4) fails EditError.too_many_geese
   design.place(:goose(:down), 3)
   expect design.pieces[3] == :goose(:down)
 }
@@ -68,9 +68,9 @@ test "any step can be changed, inserted or removed, and there are thirty at most
   design.change_step(4, :up)
   design.remove_step(2)
   expect design.steps == steps_from("RDU") and design.frames().size == 4
-  expect design.remove_step(4) fails Refusal.no_such_step
+  expect design.remove_step(4) fails EditError.no_such_step
   for _ in 0..27 { design.insert_step(1, :up) }
-  expect design.insert_step(each(1, 31), :up) fails Refusal.too_many_steps
+  expect design.insert_step(each(1, 31), :up) fails EditError.too_many_steps
 }
 
 test "whatever is placed, the design has a yard" (placings: List<(Piece, Spot)>) {

@@ -1,8 +1,8 @@
 // The words and buttons at the foot of the timeline. timeline.css moves a hint up beside its step.
 import icons { Icon }
-import notices { Notices }
 import ./game
 import ./narration
+import ./save_warning { SaveWarning }
 import ./scoreboard { Badge }
 
 pub view Footnote() {
@@ -28,8 +28,8 @@ pub view Footnote() {
         if game.hint is some(:nudge(_)) { "Tell me more" } else { "Hint" }
       </button>
     </div>
-    // Otherwise a notice floats at the foot of the window, where it could cover the hint.
-    if game.hint is not none { <Notices status class="notices alert"/> }
+    // Otherwise the warning floats at the foot of the window, where it could cover the hint.
+    if game.hint is not none { <SaveWarning/> }
     <button
       class="restore-all"
       disabled={game.current.struck.is_empty()}

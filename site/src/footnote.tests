@@ -141,7 +141,7 @@ test "refusals don't cover the hint that's asked for next, and a later one still
   tab = open_game("/?rampage=2")
   tab.resize(width, height)
   for step in [11, 30, 1, 2, 3] { tab.click("Strike step {step}") }
-  expect tab.texts(css("#refusal")).size == 1
+  expect tab.texts(css("#strike-refusal")).size == 1
   tab.press("h")
   expect hint_faults(tab, 30, width, height) == []
   tab.click("Strike step 29")
@@ -161,7 +161,7 @@ test "a hint stays in sight while the story plays" {
   }
 }
 
-test "in any window, the notice that nothing can be saved doesn't cover a hint, and isn't lost" {
+test "in any window, the warning that nothing can be saved doesn't cover a hint, and isn't lost" {
   set_time_limit(2m)
   tab = open_game("/?rampage=2")
   tab.set_storage_full(true)
@@ -169,9 +169,9 @@ test "in any window, the notice that nothing can be saved doesn't cover a hint, 
     tab.resize(width, height)
     tab.click("Strike step 17")
     tab.press_in("Rampages", "h")
-    notice = tab.bounding_box(role(:alert))
+    warning = tab.bounding_box(role(:alert))
     expect hint_faults(tab, 17, width, height) == []
-    expect not tab.bounding_boxes(css(".advice, .hinted")).any(part => part.overlaps(notice))
+    expect not tab.bounding_boxes(css(".advice, .hinted")).any(part => part.overlaps(warning))
     tab.press("z")
     expect tab.has_text(role(:alert), "Your changes couldn't be saved")
   }

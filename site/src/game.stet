@@ -7,6 +7,7 @@ import ./hints { Hint, first_hint }
 import ./listing
 import ./playhead
 import ./progress { Change, Progress }
+import ./refusals { Place }
 import ./wild { Seed, seed_count }
 
 live saved = storage.slot("piglet-progress", Progress())
@@ -17,10 +18,6 @@ pub var chosen = @progress.open(address.name(), address.typed_title())
 pub live choice = @chosen.choice
 
 pub var hint: Hint? = none
-
-// Where "No strikes left" is said, which is beside whatever asked for the strike.
-pub type Place = under_step(Int) | caption
-pub var refused_at: Place? = none
 
 // The strikes are kept only in what's saved, so that every tab has the same ones.
 pub live current = @progress.resume(@chosen)
@@ -36,7 +33,7 @@ pub var is_link_broken = false
 task follow_address {
   restart on router.url
 
-  @refused_at = none
+  refusals.withdraw(:strike)
   if router.arrival != :replaced { @is_link_broken = false }
   if address.is_workshop() { return playhead.jump_to(0) }
 
@@ -64,18 +61,7 @@ task drop_hint {
 task drop_refusal {
   run while @current.strikes_left() > 0
 
-  @refused_at = none
-}
-
-// A row of the timeline stays, since the steps would move if it went. The caption has to come back.
-action refuse_strike(place: Place) {
-  restart if running
-
-  @refused_at = place
-  Window.scroll_into_view("refusal")
-  if place != :caption { return }
-  await sleep(5s)
-  @refused_at = none
+  refusals.withdraw(:strike)
 }
 
 pub fn go_to(choice: Choice) { router.push(address.of_choice(choice)) }
@@ -86,12 +72,12 @@ pub fn new_seed() -> Seed { Random.below(seed_count) }
 
 pub fn is_struck(step: Int) -> Bool { @current.struck.has(step) }
 
-// Strikes a step or restores it, and replays the story from there.
-pub fn toggle(step: Int, is_by_caption: Bool = false) {
+// Strikes a step or restores it, and replays the story from there. A refusal is said at `place`.
+pub fn toggle(step: Int, place: Place) {
   change: Change = if is_struck(step) { :restore(step) } else { :strike(step) }
-  apply(change) catch refusal {
-    if refusal == :no_strikes_left {
-      refuse_strike(if is_by_caption { :caption } else { :under_step(step) })
+  apply(change) catch error {
+    if error == :no_strikes_left {
+      refusals.say("No strikes left. Restore a step first.", place)
     }
 
     return
@@ -114,7 +100,7 @@ fn apply(change: Change) {
 pub fn ask_for_hint() {
   @hint = if @hint is some(given) { given.plainer() } else { first_hint(@current) }
   given = @hint else return
-  @refused_at = none
+  refusals.withdraw(:strike)
 
   // The words are just under the first step, so each scroll leaves the other in sight.
   Window.scroll_into_view("advice")

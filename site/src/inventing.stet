@@ -5,7 +5,7 @@ import ./design { Design }
 import ./game
 import ./homemade { highest_par, reinvented }
 import ./inventor { Par }
-import ./notice
+import ./refusals
 import ./workbench
 
 const patience = 5s
@@ -18,10 +18,10 @@ pub view Inventing() {
 
   fn begin() {
     if not workbench.draft.design.pieces.has(:nest) {
-      return notice.tell("Found no steps, since there's no nest to break.", :recording)
+      return refusals.say("Found no steps, since there's no nest to break.", :under_recording)
     }
 
-    notice.clear()
+    refusals.withdraw(:draft)
     if @request is none {
       @request = Request { design: workbench.draft.design, par: @par }
     }
@@ -50,7 +50,7 @@ pub view Inventing() {
 
     await sleep(patience)
     asked = @request.take() else return
-    notice.tell("Found no steps of par {asked.par} for this yard.", :recording)
+    refusals.say("Found no steps of par {asked.par} for this yard.", :under_recording)
   }
 
   // Steps that were asked for before a change mustn't overwrite it.

@@ -1,7 +1,7 @@
 import test_tabs { BrowserTab, becomes_true, css, wait }
 import ./page_helpers { open_game }
 import ./workshop_helpers {
-  build_bucket_yard, drawn_steps, layout, notice, open_workshop, put, record, verdict_in,
+  build_bucket_yard, drawn_steps, layout, open_workshop, put, record, refusal_in, verdict_in,
 }
 
 with test_tabs
@@ -38,16 +38,16 @@ test "after five seconds without any, it says so and changes nothing" {
   record(tab, "U")
   tab.click("Invent steps")
   wait(4800ms)
-  expect is_busy(tab) and notice(tab) == ""
+  expect is_busy(tab) and refusal_in(tab) == ""
   wait(300ms)
-  expect notice(tab) == "Found no steps of par 2 for this yard." and not is_busy(tab)
+  expect refusal_in(tab) == "Found no steps of par 2 for this yard." and not is_busy(tab)
   expect drawn_steps(tab) == "U"
 }
 
 test "nothing is invented without a nest" {
   tab = open_workshop()
   tab.click("Invent steps")
-  expect notice(tab) == "Found no steps, since there's no nest to break." and not is_busy(tab)
+  expect refusal_in(tab) == "Found no steps, since there's no nest to break." and not is_busy(tab)
 }
 
 test "a change in any tab, or leaving the workshop, stops the search" {
@@ -64,7 +64,7 @@ test "a change in any tab, or leaving the workshop, stops the search" {
 
   wait(6s)
   expect drawn_steps(other) == (if interruption == "leaving" { "" } else { "L" })
-    and notice(tab) == ""
+    and refusal_in(tab) == ""
 }
 
 test "a refusal just after inventing stays to be read" {
@@ -73,5 +73,5 @@ test "a refusal just after inventing stays to be read" {
   invent_steps(tab, 1)
   tab.click("Record up")
   wait(2s)
-  expect notice(tab) == "There are thirty steps already."
+  expect refusal_in(tab) == "There are thirty steps already."
 }

@@ -33,8 +33,10 @@ pub fn press(event: KeyEvent) {
     :forward => playhead.watch(playhead.moment + 1)
     :start => playhead.jump_to(0)
     :end => playhead.jump_to(step_count)
-    :strike => game.toggle(playhead.moment)
-    :restore_last => if game.current.struck.last() is some(step) { game.toggle(step) }
+    :strike => game.toggle(playhead.moment, :under_step(playhead.moment))
+    :restore_last => if game.current.struck.last() is some(step) {
+      game.toggle(step, :under_step(step))
+    }
     :hint => game.ask_for_hint()
   }
 }

@@ -14,7 +14,7 @@ test "a rampage can be repaired from the keyboard" {
 test "X does nothing at the start, and Z restores the strikes from the latest back" {
   tab = open_game()
   for key in ["home", "x", "z"] { tab.press(key) }
-  expect moments_with(tab, ".struck") == [] and tab.count(css("#refusal")) == 0
+  expect moments_with(tab, ".struck") == [] and tab.count(css("#strike-refusal")) == 0
   for step in [9, 4] { tab.click("Strike step {step}") }
   tab.press("z")
   expect moments_with(tab, ".struck") == [9]

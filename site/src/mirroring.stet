@@ -1,28 +1,23 @@
 // The button that opens the present rampage's mirror, and its note about geese.
 import icons { Icon }
 import ./game
-import ./homemade { Flaw, Verdict }
+import ./homemade { Verdict }
 import ./mirror { may_play_differently, mirror_of }
 import ./playhead
-
-// Why the present rampage's mirror wouldn't open.
-var refusal: Flaw? = none
+import ./refusals
 
 task drop_refusal {
   restart on game.choice
 
-  @refusal = none
+  refusals.withdraw(:mirror)
 }
 
 fn open_mirror() {
   claim never uses Storage.set
 
   image = mirror_of(game.chosen) catch flaw {
-    @refusal = flaw
-
-    // The note is just above the button, and may push it down.
-    Window.scroll_into_view("mirror")
-    return
+    words = "The geese meet differently in the mirror, so it can't be played."
+    return refusals.say("{words} {Verdict.flawed(flaw).words()}", :over_mirror_button)
   }
 
   game.go_to(image)
@@ -35,15 +30,16 @@ fn open_mirror() {
 }
 
 pub view MirrorButton() {
-  <p class="mirror-note" class.refused={@refusal is not none} role="status">
-    if @refusal is some(flaw) {
-      "The geese meet differently in the mirror, so it can't be played. "
-      {Verdict.flawed(flaw).words()}
+  live refusal = refusals.words_at(:over_mirror_button)
+
+  <p class="mirror-note" class.refusal={@refusal is not none} role="status">
+    if @refusal is some(words) {
+      {words}
     } else if may_play_differently(game.chosen.rampage.recording.start) {
       "Geese in one row move in the other order in the mirror, so its par and repairs may differ."
     }
   </p>
-  <button id="mirror" class="ghost" on.click={open_mirror()}>
+  <button id={refusals.id_at(:over_mirror_button)} class="ghost" on.click={open_mirror()}>
     <Icon name={icons.flip_vertical_2}/>"Mirror it"
   </button>
 }

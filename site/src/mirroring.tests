@@ -206,7 +206,7 @@ test "on a small phone, the reason that there's no mirror is in sight" {
   set_time_limit(2m)
   tab = open_phone(link_with_geese("UURRR" + "D".repeat(23) + "RR"), 320, 568)
   tab.tap("Mirror it")
-  expect is_in_sight(tab, ".mirror-note.refused", 320, 568)
+  expect is_in_sight(tab, ".mirror-note.refusal", 320, 568)
 }
 
 test "on a small laptop, the keyboard alone opens the mirror, and goes on into it" {

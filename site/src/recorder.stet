@@ -2,8 +2,8 @@
 import ./grid { Direction }
 import ./inventing { Inventing }
 import ./narration
-import ./notice { Notice }
 import ./playhead
+import ./refusals { RefusalLine }
 import ./story { step_count }
 import ./timeline { Arrow }
 import ./workbench
@@ -19,7 +19,7 @@ pub view Recorder() {
     <Pad label="Record" is_enabled={true} on.pick={workbench.record_step(value)}/>
     <Inventing/>
   </div>
-  <Notice at={:recording}/>
+  <RefusalLine at={:under_recording}/>
   <ol class="strip" aria-label="Steps">
     for moment in 0..=step_count {
       <li>
@@ -51,7 +51,7 @@ pub view Recorder() {
       "Remove {@picked}"
     </button>
   </div>
-  <Notice at={:editing}/>
+  <RefusalLine at={:under_editing}/>
 }
 
 view Pad(label: Str, is_enabled: Bool, on.pick: Direction) {

@@ -1,7 +1,7 @@
 import test_tabs { BrowserTab, css, wait }
 import ./page_helpers { has_thing, square_of }
 import ./workshop_helpers {
-  build_bucket_yard, drawn_steps, layout, notice, open_workshop, put, record,
+  build_bucket_yard, drawn_steps, layout, open_workshop, put, record, refusal_in,
 }
 
 with test_tabs
@@ -61,11 +61,12 @@ test "any step can be changed, inserted or removed, and each of those undone" {
 test "a thirty-first step is refused, at the end or anywhere else" {
   tab = open_workshop()
   record(tab, "UD".repeat(15) + "L")
-  expect notice(tab) == "There are thirty steps already."
+  expect refusal_in(tab) == "There are thirty steps already."
   tab.click("Watch step 7")
-  expect notice(tab) == ""
+  expect refusal_in(tab) == ""
   tab.click("Insert before step 7 left")
-  expect notice(tab) == "There are thirty steps already." and drawn_steps(tab) == "UD".repeat(15)
+  expect refusal_in(tab) == "There are thirty steps already."
+    and drawn_steps(tab) == "UD".repeat(15)
 }
 
 test "changing the yard keeps the steps, and shows the start again" {

@@ -8,6 +8,42 @@ const no_strikes = "No strikes left. Restore a step first."
 
 fn times_said(tab: BrowserTab, words: Str) -> Int { tab.count(css("p", text: words)) }
 
+fn is_refused(tab: BrowserTab) -> Bool { tab.is_visible(no_strikes) }
+
+test "a refusal in the timeline lasts until there's a strike to use, a hint or another rampage" {
+  (tab, other) = (open_game("/?rampage=1"), open_game("/?rampage=1"))
+  tab.store(:local, "piglet-progress", `{"struck": {"1": [1, 2], "2": [1, 2]}}`)
+  tab.click("Strike step 3")
+  wait(1m)
+  expect is_refused(tab) and not is_refused(other)
+  match each("restore", "hint", "rampage") {
+    "restore" => other.click("Restore step 1")
+    "hint" => tab.click("Hint")
+    else => for label in ["Rampages", css("#chapter-2")] { tab.click(label) }
+  }
+
+  expect not is_refused(tab)
+}
+
+test "a refusal of the button under the yard takes the caption's place for five seconds" {
+  tab = open_game()
+  for label in ["Strike step 1", "Strike step 2", "Watch step 4", "Strike this step"] {
+    tab.click(label)
+  }
+
+  wait(4800ms)
+  expect is_refused(tab) and tab.count(css(".caption")) == 0
+  wait(300ms)
+  expect not is_refused(tab) and tab.texts(css(".caption b")) == ["Step 4"]
+}
+
+test "a tab that's behind says why its strike is refused" {
+  tab = open_game("/?rampage=1")
+  tab.store(:local, "piglet-progress", `{"struck": {"1": [1, 2]}}`, is_heard: false)
+  tab.click("Strike step 3")
+  expect is_refused(tab)
+}
+
 test "asking again starts the five seconds again, and a refusal in the timeline ends them" {
   tab = open_game()
   for label in ["Strike step 1", "Strike step 2", "Watch step 4", "Strike this step"] {

@@ -7,7 +7,7 @@ import ./draft { Draft }
 import ./game
 import ./homemade { Judged, Verdict }
 import ./listing
-import ./notice { Notice }
+import ./refusals { RefusalLine }
 import ./story { step_count }
 import ./workbench
 
@@ -73,7 +73,7 @@ pub view Sharing() {
     <button disabled={@playable is none} on.click={copy_link()}>
       <Icon name={icons.link}/>"Copy link"
     </button>
-    <Notice at={:title}/>
+    <RefusalLine at={:under_title}/>
     <p class="copying" role="status">
       if @copying is some(copying) {
         if copying.is_copied {

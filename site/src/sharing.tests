@@ -1,8 +1,8 @@
 import test_tabs { css, open_tab, wait }
 import ./page_helpers { good_link, has_thing, listed, moments_with, scores, title }
 import ./workshop_helpers {
-  build_bucket_yard, copied_link, drawn_steps, layout, make_good_draft, notice, open_workshop, put,
-  record, verdict_in,
+  build_bucket_yard, copied_link, drawn_steps, layout, make_good_draft, open_workshop, put, record,
+  refusal_in, verdict_in,
 }
 
 with test_tabs
@@ -132,7 +132,8 @@ test "a forty-first character is refused, and Undo takes back a whole spell of t
   tab.type("Title", "Ham")
   put(tab, "Tree", 1, 1)
   tab.type("Title", "x".repeat(40) + "y")
-  expect tab.value("Title") == "x".repeat(40) and notice(tab) == "A title has up to 40 characters."
+  expect tab.value("Title") == "x".repeat(40)
+    and refusal_in(tab) == "A title has up to 40 characters."
   tab.click("Clear")
   for shown in ["", "x".repeat(40), "Ham", "Ham"] {
     expect tab.value("Title") == shown

@@ -1,12 +1,12 @@
 // The yard at every moment, with a button under each to strike or restore its step.
 import icons { Icon }
-import ./controls { Refusal }
 import ./figures { Ghost, Ground, Miniature, Piglet, Things }
 import ./game
 import ./grid { Direction }
 import ./motion { scene_at }
 import ./narration
 import ./playhead
+import ./refusals { RefusalLine }
 import ./story { step_count }
 
 pub view Timeline() {
@@ -17,7 +17,9 @@ pub view Timeline() {
     </li>
     for step in 1..=step_count {
       <StepCard step={step}/>
-      if game.refused_at == :under_step(step) { <li class="refused-step"><Refusal/></li> }
+      if refusals.is_said(:under_step(step)) {
+        <li class="refused-step"><RefusalLine at={:under_step(step)}/></li>
+      }
     }
   </ol>
 }
@@ -51,7 +53,7 @@ view StepCard(step: Int) {
     <button
       class="plain strike"
       aria-label={if @is_struck { "Restore step {step}" } else { "Strike step {step}" }}
-      on.click={game.toggle(step)}
+      on.click={game.toggle(step, :under_step(step))}
     >
       <b>{step}</b>
       <Arrow direction={game.steps[step - 1]}/>

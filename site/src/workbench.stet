@@ -1,11 +1,11 @@
 // The workshop's draft, which every tab shares, and this page's history of it.
 import storage
 import extra/undo
-import ./design { Design, Piece, Refusal, Spot }
+import ./design { Design, Piece, EditError, Spot }
 import ./draft { Draft, Title, longest_title }
 import ./grid { Direction }
-import ./notice { Part }
 import ./playhead
+import ./refusals { Place }
 
 live saved =
   storage.slot("piglet-draft", Draft { design: Design() }, on.outside_change: note_change())
@@ -28,7 +28,7 @@ fn note_change() {
   if @draft == @last_seen { return }
   @is_typing = false
   @history.record(replace(edit @last_seen, @draft))
-  notice.clear()
+  refusals.withdraw(:draft)
 }
 
 // A tab that's been frozen may not have heard what the others have saved.
@@ -37,20 +37,20 @@ fn catch_up() {
   note_change()
 }
 
-// Returns false if the change is refused.
-pub fn change(from: Part, make_change: pure fn(edit Draft) fails Refusal) -> Bool {
+// Returns false if the change is refused, and says why for the controls at `place`.
+pub fn change(place: Place, make_change: pure fn(edit Draft) fails EditError) -> Bool {
   catch_up()
-  @saved.change(it => make_change(edit it)) catch refusal {
-    notice.tell(reason_for(refusal), from)
+  @saved.change(it => make_change(edit it)) catch error {
+    refusals.say(reason_for(error), place)
     return false
   }
 
-  notice.clear()
+  refusals.withdraw(:draft)
   note_change()
   true
 }
 
-table reason_for(refusal: Refusal) -> Str {
+table reason_for(error: EditError) -> Str {
   :on_the_scale   => "Nothing can replace the scale. Move it first."
   :no_post        => "A gate needs a post beside it."
   :too_many_geese => "There's room for four geese at most."
@@ -65,61 +65,67 @@ pub fn undo_change() {
   @is_typing = false
   @last_seen = earlier
   @saved.set(earlier)
-  notice.clear()
+  refusals.withdraw(:draft)
 }
 
+// A phone's keyboard can push the yard out of sight, so a title is refused under its field.
 pub fn retitle(typed: Str) {
-  title =
-    Title.of(typed) else return notice.tell("A title has up to {longest_title} characters.", :title)
+  title = Title.of(typed)
+    else return refusals.say("A title has up to {longest_title} characters.", :under_title)
+
   catch_up()
   if not @is_typing { @history.record(@draft) }
   @saved.change(it => it.title = copy title)
   @last_seen = @draft
   @is_typing = true
-  notice.clear()
+  refusals.withdraw(:draft)
 }
 
 pub fn end_typing() { @is_typing = false }
 
 // Pieces go in the yard as it starts, so that's what is shown next.
 pub fn place(piece: Piece, spot: Spot) {
-  if change(:yard, it => it.design.place(piece, spot)) { playhead.jump_to(0) }
+  if change(:under_yard, it => it.design.place(piece, spot)) { playhead.jump_to(0) }
 }
 
 pub fn start_from(design: Design) {
-  if change(:yard, it => it = Draft { design }) { playhead.jump_to(0) }
+  if change(:under_yard, it => it = Draft { design }) { playhead.jump_to(0) }
 }
 
 pub fn record_step(direction: Direction) {
-  if change(:recording, it => it.design.insert_step(it.design.steps.size + 1, direction)) {
+  if change(:under_recording, it => it.design.insert_step(it.design.steps.size + 1, direction)) {
     playhead.watch(@draft.design.steps.size)
   }
 }
 
 pub fn insert_step(number: Int, direction: Direction) {
-  if change(:editing, it => it.design.insert_step(number, direction)) { playhead.watch(number) }
+  if change(:under_editing, it => it.design.insert_step(number, direction)) {
+    playhead.watch(number)
+  }
 }
 
 pub fn change_step(number: Int, direction: Direction) {
-  if change(:editing, it => it.design.change_step(number, direction)) { playhead.watch(number) }
+  if change(:under_editing, it => it.design.change_step(number, direction)) {
+    playhead.watch(number)
+  }
 }
 
 pub fn remove_step(number: Int) {
-  if change(:editing, it => it.design.remove_step(number)) {
+  if change(:under_editing, it => it.design.remove_step(number)) {
     playhead.jump_to(min(number, @draft.design.steps.size))
   }
 }
 
 // A refusal is about what was showing, so it makes way for the next moment's words.
-task drop_notice {
+task drop_refusal {
   restart on playhead.moment
 
-  notice.clear()
+  refusals.withdraw(:draft)
 }
 
 // Does nothing if another tab has changed the design since it was `before`.
 pub fn replace_design(before: Design, after: Design) {
-  if change(:recording, it => if it.design == before { it.design = copy after }) {
+  if change(:under_recording, it => if it.design == before { it.design = copy after }) {
     playhead.jump_to(after.steps.size)
   }
 }

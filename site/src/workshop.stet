@@ -6,8 +6,8 @@ import ./board { Board, Palette, PostQuestion }
 import ./design { Design }
 import ./game
 import ./narration
-import ./notice { Notice }
 import ./recorder { Recorder }
+import ./refusals { RefusalLine }
 import ./sharing { Sharing }
 import ./workbench
 
@@ -29,10 +29,10 @@ pub view Workshop() {
           </button>
         </div>
         <div class="remark">
-          <Notice at={:yard}/>
+          <RefusalLine at={:under_yard}/>
           if board.waiting_gate is some(gate) {
             <PostQuestion gate={gate}/>
-          } else if not notice.is_by_yard {
+          } else if not refusals.is_said(:under_yard) {
             <p class="moment-words">
               if workbench.moment > 0 { <b>"Step {workbench.moment}. "</b> }
               {narration.describe_moment(

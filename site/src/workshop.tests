@@ -114,8 +114,8 @@ test "on a phone held sideways, a refusal is in sight" {
   set_time_limit(2m)
   tab = open_phone("/?workshop", 844, 390)
   for target in [Text("Gate"), square(5, 3)] { tab.tap(target) }
-  expect tab.texts(css(".remark .notice")) == ["A gate needs a post beside it."]
-  expect is_in_sight(tab, ".remark .notice", 844, 390)
+  expect tab.texts(css(".remark .refusal")) == ["A gate needs a post beside it."]
+  expect is_in_sight(tab, ".remark .refusal", 844, 390)
 }
 
 fn use_keys(tab: BrowserTab, keys: Str) {

@@ -33,7 +33,7 @@ pub fn layout(tab: BrowserTab) -> Text {
   found.join(", ")
 }
 
-pub fn notice(tab: BrowserTab) -> Text { tab.texts(css(".notice")).join("") }
+pub fn refusal_in(tab: BrowserTab) -> Text { tab.texts(css(".workshop .refusal")).join("") }
 
 // Records steps such as "UDL" by the arrow keys.
 pub fn record(tab: BrowserTab, letters: Str) {
