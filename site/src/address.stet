@@ -33,6 +33,9 @@ pub fn is_homemade() -> Bool {
     and (router.query("yard") is not none or router.query("steps") is not none)
 }
 
+// A homemade rampage's letters are joined into the name that it's saved under, though
+// `Choice.named` has to cut them apart. The rampage in hand is saved as just a name, so that has to
+// be done anyway, and this way one proved reader serves both.
 pub fn name() -> Text {
   if not is_homemade() { return router.query("rampage") else "" }
   name_with(router.query("yard") else "", router.query("steps") else "")

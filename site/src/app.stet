@@ -1,4 +1,5 @@
-// The page's layout. game.stet and playhead.stet have its state.
+// The page's layout, and the claims that cover the whole page. The only state here is which dialog
+// is open. README.md lists the files that have the rest.
 import icons { Icon }
 import site
 import worker
@@ -9,15 +10,18 @@ import ./controls { Caption, StrikeButton, Transport }
 import ./footnote { Footnote }
 import ./game
 import ./help { Help }
+import ./hinting
 import ./keys
 import ./listing
 import ./mirroring { MirrorButton }
+import ./navigation
 import ./picker { Picker }
 import ./playhead
 import ./refusals { RefusalLine }
 import ./rosette { Banner }
 import ./save_warning { SaveWarning }
 import ./scoreboard { Badge, Scoreboard }
+import ./scorebook
 import ./sharing
 import ./speaker { SoundButton }
 import ./sprites { Sprites }
@@ -30,8 +34,8 @@ const config = site.Config { base: "./" }
 
 // Only these save anything, so opening a rampage or a link can't change what's saved.
 claim never uses Storage.set except [
-  game.apply,
   listing.remove,
+  scorebook.apply,
   sharing.use_draft,
   workbench.change,
   workbench.retitle,
@@ -39,7 +43,7 @@ claim never uses Storage.set except [
 ]
 
 // Strikes and scores are saved only by the game's own controls, and by nothing in the workshop.
-claim never uses game.apply except [
+claim never uses scorebook.apply except [
   keys.press,
   timeline.StepCard,
   controls.StrikeButton,
@@ -63,7 +67,7 @@ view Page() {
   >
     <Sprites/>
     <Masthead/>
-    if game.is_link_broken {
+    if navigation.is_link_broken {
       <p class="alert warning broken-link" role="alert">
         "That link isn't a rampage that can be played."
       </p>
@@ -72,7 +76,7 @@ view Page() {
     if @is_picking { <Picker on.close={@is_picking = false}/> }
     if @is_helping { <Help on.close={@is_helping = false}/> }
     // Beside a hint, the footnote has the warning.
-    if game.hint is none or address.is_workshop() { <SaveWarning is_floating/> }
+    if hinting.hint is none or address.is_workshop() { <SaveWarning is_floating/> }
     <tooltips.Tooltips/>
   </div>
 }
@@ -81,8 +85,8 @@ view Game() {
   <main>
     <section class="story" aria-label="The yard">
       <hgroup>
-        <h2 id="title" tabindex="-1">{game.choice.title()}</h2>
-        <p>{game.choice.blurb()}</p>
+        <h2 id="title" tabindex="-1">{navigation.choice.title()}</h2>
+        <p>{navigation.choice.blurb()}</p>
       </hgroup>
       <div class="theater">
         <div class="proscenium">

@@ -4,7 +4,8 @@ import ./draft { Title, design_named, name_of, shown_title }
 import ./homemade { Homemade }
 import ./inventor { Par }
 import ./rampage { Rampage }
-import ./wild { Seed, wild_rampage }
+import ./seeds { Seed }
+import ./wild { wild_rampage }
 
 pub type Choice =
   | chapter(index: Int)
@@ -61,6 +62,10 @@ pub proof fn a_homemade_name_is_its_own(made: Homemade, title: Title, other: Cho
 // The title that a maker typed, which has to be kept beside the name.
 pub fn Choice.typed_title(self) -> Text {
   if self is :homemade(_, title) { title } else { "" }
+}
+
+pub fn Choice.is_called(self, name: Str, title: Str) -> Bool {
+  @name() == name and @typed_title() == title
 }
 
 pub fn Choice.title(self) -> Text {

@@ -2,10 +2,10 @@
 import icons { Icon }
 import ./background
 import ./design { Design }
-import ./game
 import ./homemade { highest_par, reinvented }
 import ./inventor { Par }
 import ./refusals
+import ./seeds { new_seed }
 import ./workbench
 
 const patience = 5s
@@ -33,7 +33,7 @@ pub view Inventing() {
     Request { design, par: wanted } = @request else return
     var runner = await background.start(), round = 0
     loop {
-      (seed, this_round) = (game.new_seed(), round)
+      (seed, this_round) = (new_seed(), round)
       if await runner.run(() => reinvented(design, wanted, seed, this_round)) is some(found) {
         @request = none
         return workbench.replace_design(design, found)

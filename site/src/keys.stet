@@ -2,6 +2,7 @@
 import widgets/shortcuts { Command }
 import ./game
 import ./grid { Direction }
+import ./hinting
 import ./playhead
 import ./story { step_count }
 import ./workbench
@@ -37,7 +38,7 @@ pub fn press(event: KeyEvent) {
     :restore_last => if game.current.struck.last() is some(step) {
       game.toggle(step, :under_step(step))
     }
-    :hint => game.ask_for_hint()
+    :hint => hinting.ask_for_hint()
   }
 }
 

@@ -3,8 +3,8 @@ import ./chapters { chapters }
 import ./design { Piece, square_count }
 import ./grid { Direction }
 import ./helpers { StepNumber, design_from, in_bucket_yard, sketch }
+import ./seeds { Seed }
 import ./story { Recording, step_count }
-import ./wild { Seed }
 
 // Whether each moment of one story, as it's drawn, is the other's with its rows written backward.
 fn are_images(recording: Recording, image: Recording, struck: [Int]) -> Bool {

@@ -1,13 +1,13 @@
 // The button that opens the present rampage's mirror, and its note about geese.
 import icons { Icon }
-import ./game
 import ./homemade { Verdict }
 import ./mirror { may_play_differently, mirror_of }
+import ./navigation
 import ./playhead
 import ./refusals
 
 task drop_refusal {
-  restart on game.choice
+  restart on navigation.choice
 
   refusals.withdraw(:mirror)
 }
@@ -15,12 +15,12 @@ task drop_refusal {
 fn open_mirror() {
   claim never uses Storage.set
 
-  image = mirror_of(game.chosen) catch flaw {
+  image = mirror_of(navigation.chosen) catch flaw {
     words = "The geese meet differently in the mirror, so it can't be played."
     return refusals.say("{words} {Verdict.flawed(flaw).words()}", :over_mirror_button)
   }
 
-  game.go_to(image)
+  navigation.go_to(image)
 
   // A rampage that's its own mirror may keep its title too, and then the address doesn't change.
   playhead.play_from(1)
@@ -35,7 +35,7 @@ pub view MirrorButton() {
   <p class="mirror-note" class.refusal={@refusal is not none} role="status">
     if @refusal is some(words) {
       {words}
-    } else if may_play_differently(game.chosen.rampage.recording.start) {
+    } else if may_play_differently(navigation.chosen.rampage.recording.start) {
       "Geese in one row move in the other order in the mirror, so its par and repairs may differ."
     }
   </p>

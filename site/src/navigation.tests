@@ -67,7 +67,7 @@ test "a tab that was opened by the bare address stays where it is, even through 
 }
 
 test "what's in hand is judged by the strikes that the page would show" {
-  (stored, opened) = each(
+  (stored, shown) = each(
     (`{"in_hand": "99"}`, "1. The Weigh-In"),
     (`{"in_hand": "2"}`, "2. Kick the Bucket"),
     (`{"in_hand": "2", "struck": {"2": [0, 11, 11]}}`, "1. The Weigh-In"),
@@ -75,5 +75,5 @@ test "what's in hand is judged by the strikes that the page would show" {
 
   tab = open_game()
   tab.store(:local, "piglet-progress", stored)
-  expect bare_title(tab) == opened
+  expect bare_title(tab) == shown
 }

@@ -7,10 +7,12 @@ import ./chapters { chapters }
 import ./choice { Choice }
 import ./draft { name_of, shown_title }
 import ./figures { Ground, Miniature, Piglet, Things }
-import ./game
 import ./listing
 import ./motion { Scene }
+import ./navigation
 import ./rosette { Rosette }
+import ./scorebook
+import ./seeds { new_seed }
 import ./shelf { Listed }
 import ./story { Frame }
 import ./yard { Yard }
@@ -38,7 +40,7 @@ pub view Picker(on.close) {
     <div class="wild">
       <p><b>"Wild rampages"</b>" are made up on the spot, and they never run out."</p>
       for par in 1..=4 {
-        <button on.click={pick(:wild(par, game.new_seed()))}>
+        <button on.click={pick(:wild(par, new_seed()))}>
           <Icon name={icons.dices}/>"Wild, par {par}"
         </button>
       }
@@ -93,7 +95,7 @@ view Tile(name: Str, heading: Str, yard: Yard, par: Int, ...button) {
 
   <button
     class="plain chapter"
-    aria-current={name == game.choice.name() and not address.is_workshop()}
+    aria-current={name == navigation.choice.name() and not address.is_workshop()}
     ...
   >
     <Miniature>
@@ -102,7 +104,7 @@ view Tile(name: Str, heading: Str, yard: Yard, par: Int, ...button) {
       <Piglet scene={@scene}/>
     </Miniature>
     <b>{heading}</b>
-    if game.progress.best_for(name, par) is some(best) {
+    if scorebook.progress.best_for(name, par) is some(best) {
       <small>"Par {par}, repaired in {best}"</small>
       <Rosette is_gold={best <= par}/>
     } else {

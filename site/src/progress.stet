@@ -4,8 +4,8 @@ import ./attempt { Attempt }
 import ./chapters { chapters }
 import ./choice { Choice, Chosen }
 import ./inventor { spare_strikes }
+import ./seeds { Seed }
 import ./story { step_count }
-import ./wild { Seed }
 
 // `best` has the fewest strikes that have repaired a rampage, and `struck` has the present ones.
 // `in_hand` names the rampage in which a step was last struck or restored. If that one is homemade,

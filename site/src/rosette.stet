@@ -1,6 +1,7 @@
 // The prize for a repaired rampage, and the banner that awards it.
 import icons { Icon }
 import ./game
+import ./navigation
 
 // A gold one is for making par.
 pub view Rosette(is_gold: Bool) {
@@ -47,7 +48,7 @@ pub view Banner() {
         }
       </span>
     </p>
-    <button class="primary" aria-label="Next rampage" on.click={game.go_on()}>
+    <button class="primary" aria-label="Next rampage" on.click={navigation.go_on()}>
       "Next"<Icon name={icons.arrow_right}/>
     </button>
   </div>

@@ -4,9 +4,9 @@ import ./address
 import ./background
 import ./choice { Choice }
 import ./draft { Draft }
-import ./game
 import ./homemade { Judged, Verdict }
 import ./listing
+import ./navigation
 import ./refusals { RefusalLine }
 import ./story { step_count }
 import ./workbench
@@ -45,7 +45,7 @@ fn use_draft() -> Choice? {
 }
 
 fn play() {
-  if use_draft() is some(choice) { game.go_to(choice) }
+  if use_draft() is some(choice) { navigation.go_to(choice) }
 }
 
 data Copying { draft: Draft, link: Text, is_copied: Bool }

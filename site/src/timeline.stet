@@ -3,6 +3,7 @@ import icons { Icon }
 import ./figures { Ghost, Ground, Miniature, Piglet, Things }
 import ./game
 import ./grid { Direction }
+import ./hinting
 import ./motion { scene_at }
 import ./narration
 import ./playhead
@@ -35,7 +36,7 @@ view StepCard(step: Int) {
     class="moment"
     class.showing={playhead.moment == step}
     class.struck={@is_struck}
-    class.hinted={game.is_hinted(step)}
+    class.hinted={hinting.is_hinted(step)}
     class.piglet-is-high={@frames[step].yard.piglet.y < 2}
     class.changed={game.current.differs_at(step)}
   >

@@ -3,9 +3,7 @@ import random
 import ./chapters { chapters }
 import ./inventor { Par, invent }
 import ./rampage { Rampage }
-
-pub const seed_count = 1_000_000
-pub type Seed = Int where 0 <= it < seed_count
+import ./seeds { Seed, seed_count }
 
 // Only the first twelve yards are used, so that a new chapter doesn't change where addresses lead.
 const yard_count = 12
