@@ -1,7 +1,7 @@
 // The workshop's yard, and the pieces that can be put in it.
 import ./address
-import ./design { Piece, Spot, spot_beside, square_at, square_count }
-import ./grid { Direction }
+import ./design { Piece }
+import ./grid { Direction, Spot, spot_beside, square_at, square_count }
 import ./playhead
 import ./refusals
 import ./stage { Stage }

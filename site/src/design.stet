@@ -1,28 +1,12 @@
-// A yard and some steps, as their maker lays them out.
+// A yard and some steps, as their maker lays them out and edits them.
 import json { Json }
-import ./grid { Direction, Square, columns, flipped, rows }
+import ./grid { Direction, Spot, Square, spot_beside, spot_of, square_at, square_count }
 import ./story { Frame, Recording, step_count }
 import ./yard { Kind, Nest, Thing, Yard }
 
-pub const square_count = columns * rows
+part conversion
+
 pub const most_geese = 4
-
-// Squares are numbered from 0, in reading order.
-pub type Spot = Int where 0 <= it < square_count
-
-pub fn square_at(spot: Int) -> Square { Square { x: spot % columns, y: spot / columns } }
-
-pub fn spot_of(square: Square) -> Spot {
-  require square.is_in_yard()
-  claim square_at(result) == square
-
-  square.y * columns + square.x
-}
-
-pub fn spot_beside(spot: Int, side: Direction) -> Spot? {
-  square = square_at(spot).toward(side)
-  if square.is_in_yard() { spot_of(square) } else { none }
-}
 
 pub type Piece =
   | grass
@@ -51,7 +35,7 @@ fn has_post(pieces: [Piece], spot: Int, side: Direction) -> Bool {
   spot_beside(spot, side) is some(beside) and pieces.get(beside) == some(:post)
 }
 
-fn is_loose_gate(pieces: [Piece], spot: Int, piece: Piece) -> Bool {
+pub fn is_loose_gate(pieces: [Piece], spot: Int, piece: Piece) -> Bool {
   piece is :gate(side) and not has_post(pieces, spot, side)
 }
 
@@ -77,30 +61,6 @@ pub fn Design.of(take pieces: List<Piece>, take steps: List<Direction>) -> Desig
   }
 
   Design { pieces, steps }
-}
-
-// The design of a rampage that's already there.
-pub fn Design.copy_of(recording: Recording) -> Design {
-  var pieces = List.filled(square_count, Piece.grass)
-  pieces[spot_of(recording.start.scale)] = :scale
-  for nest in recording.start.nests { pieces[spot_of(nest.at)] = :nest }
-  for thing in recording.start.things { pieces[spot_of(thing.at)] = piece_of(thing) }
-  Design.of(pieces, recording.steps) else panic("a rampage's yard breaks the workshop's rules")
-}
-
-fn piece_of(thing: Thing) -> Piece {
-  match thing.kind {
-    :bale => :bale
-    :bucket => :bucket
-    :tree => :tree
-    :trough => :trough
-    :post => :post
-    :gate(post) => {
-      side = Direction.all.first_where(way => thing.at.toward(way) == post)
-      :gate(side else panic("a gate is beside its post"))
-    }
-    :goose(heading) => :goose(heading)
-  }
 }
 
 // The sides of a square on which there's a post for a gate to hang from.
@@ -181,145 +141,4 @@ pub fn Design.remove_step(edit self, number: Int) {
 
   if not (1 <= number <= @steps.size) { fail EditError.no_such_step }
   _ = @steps.remove(number - 1)
-}
-
-// The same yard and steps, flipped from left to right.
-pub fn Design.mirrored(self) -> Design {
-  claim never panics
-  claim every spot, piece in @pieces {
-    column = spot % 7
-    is_image(piece, result.pieces[spot - column + (6 - column)])
-  }
-
-  claim result.steps.size == @steps.size
-  claim every i, step in @steps { points_as_image(step, result.steps[i]) }
-
-  pieces = reflected(@pieces.map(flipped_piece))
-  prove every spot in 0..square_count { not is_loose_gate(pieces, spot, pieces[spot]) } by {
-    if pieces[spot] is :gate(side) { neighbors_stay_together(spot, side) }
-  }
-
-  Design { pieces, steps: @steps.map(flipped) }
-}
-
-// Reverses each row.
-fn reflected(take pieces: List<Piece>) -> List<Piece> {
-  require pieces.size == square_count
-  claim is_permutation(result, old pieces)
-  claim every spot in 0..square_count { result[spot] == (old pieces)[spot_across(spot)] }
-
-  for spot in 0..square_count {
-    invariant every other in 0..square_count {
-      is_swapped = other < spot or spot_across(other) < spot
-      pieces[other] == (old pieces)[if is_swapped { spot_across(other) } else { other }]
-    }
-
-    if spot < spot_across(spot) { pieces.swap(spot, spot_across(spot)) }
-  }
-
-  pieces
-}
-
-// So a gate keeps its post.
-proof fn neighbors_stay_together(spot: Spot, side: Direction) {
-  claim if spot_beside(spot_across(spot), flipped(side)) is some(beside) {
-    spot_beside(spot, side) == spot_across(beside)
-  }
-}
-
-fn spot_across(spot: Spot) -> Spot {
-  square = square_at(spot)
-  spot_of(Square { x: columns - 1 - square.x, y: square.y })
-}
-
-fn flipped_piece(piece: Piece) -> Piece {
-  match piece {
-    :gate(post_side) => :gate(flipped(post_side))
-    :goose(heading) => :goose(flipped(heading))
-    else => piece
-  }
-}
-
-// These two use none of the mirror's helpers, so that one slip can't change both.
-spec fn is_image(piece: Piece, image: Piece) -> Bool {
-  match piece {
-    :gate(side) => image is :gate(other) and points_as_image(side, other)
-    :goose(heading) => image is :goose(other) and points_as_image(heading, other)
-    else => image == piece
-  }
-}
-
-spec fn points_as_image(direction: Direction, image: Direction) -> Bool {
-  image.dx == -direction.dx and image.dy == direction.dy
-}
-
-pub proof fn mirroring_twice_changes_nothing(design: Design) {
-  claim design.mirrored().mirrored() == design
-}
-
-// The things are listed in reading order, which is the order in which geese move.
-pub fn Design.yard(self) -> Yard {
-  claim never panics
-  claim result.scale.is_in_yard() and @pieces[spot_of(result.scale)] == :scale
-  claim result.piglet == result.scale
-  claim stand_in_order(result.things, @pieces, square_count)
-  claim are_laid(result.nests, @pieces, square_count)
-
-  var things = List<Thing>(), nests = List<Nest>()
-  for spot, piece in @pieces {
-    invariant stand_in_order(things, @pieces, spot) and are_laid(nests, @pieces, spot)
-
-    at = square_at(spot)
-    if piece == :nest { nests.push(Nest { at }) }
-    if kind_of(piece, at) is some(kind) { things.push(Thing { kind, at }) }
-  }
-
-  Yard.of(square_at(@scale_spot()), things, nests) else panic("a design's things can't overlap")
-}
-
-// Whether these are just the things of the first `count` squares, in reading order.
-spec fn stand_in_order(things: [Thing], pieces: [Piece], count: Int) -> Bool {
-  require count <= pieces.size
-
-  things.all(
-    thing => thing.at.is_in_yard()
-      and spot_of(thing.at) < count
-      and kind_of(pieces[spot_of(thing.at)], thing.at) == thing.kind
-  )
-    and (every later in 0..things.size {
-      every earlier in 0..later { spot_of(things[earlier].at) < spot_of(things[later].at) }
-    })
-    and every spot in 0..count {
-      at = square_at(spot)
-      if kind_of(pieces[spot], at) is some(kind) { things.has(Thing { kind, at }) }
-    }
-}
-
-spec fn are_laid(nests: [Nest], pieces: [Piece], count: Int) -> Bool {
-  require count <= pieces.size
-
-  nests.all(nest => nest.is_whole and nest.at.is_in_yard() and pieces[spot_of(nest.at)] == :nest)
-    and every spot in 0..count {
-      if pieces[spot] == :nest { nests.has(Nest { at: square_at(spot) }) }
-    }
-}
-
-fn kind_of(piece: Piece, at: Square) -> Kind? {
-  match piece {
-    :grass | :scale | :nest => none
-    :bale => some(:bale)
-    :bucket => some(:bucket)
-    :tree => some(:tree)
-    :trough => some(:trough)
-    :post => some(:post)
-    :gate(side) => some(:gate(at.toward(side)))
-    :goose(heading) => some(:goose(heading))
-  }
-}
-
-// A frame for the start, and one for each step so far.
-pub fn Design.frames(self) -> List<Frame> {
-  var frames: List<Frame> = [Frame { yard: @yard() }]
-  for i, step in @steps { frames.push(frames[i].played(step)) }
-  frames
 }

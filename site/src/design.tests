@@ -1,5 +1,4 @@
-import ./chapters { chapters }
-import ./helpers { design_from, steps_from, yard_from }
+import ./helpers { steps_from, yard_from }
 
 fn built(placings: [(Piece, Spot)]) -> Design {
   var design = Design()
@@ -71,34 +70,4 @@ test "any step can be changed, inserted or removed, and there are thirty at most
   expect design.remove_step(4) fails EditError.no_such_step
   for _ in 0..27 { design.insert_step(1, :up) }
   expect design.insert_step(each(1, 31), :up) fails EditError.too_many_steps
-}
-
-test "whatever is placed, the design has a yard" (placings: List<(Piece, Spot)>) {
-  var design = Design()
-  for (piece, spot) in placings {
-    design.place(piece, spot) catch _ { continue }
-  }
-
-  expect design.yard().nests.size == design.pieces.count(piece => piece == :nest)
-}
-
-// Wild rampages are set in these yards too.
-test "a copy of a chapter has just its yard and steps" {
-  recording = chapters[each(0..chapters.size)].rampage().recording
-  design = Design.copy_of(recording)
-  expect design.yard() == recording.start and design.steps == recording.steps
-}
-
-test "in a mirror, every piece changes sides, and left and right change places" {
-  design = design_from(["S e H b T W .", ". + = . . . >", "^ . . < . . v"], "ULDRR")
-  image = design_from([". W T b H e S", "< . . . = + .", "v . . > . . ^"], "URDLL")
-  expect design.mirrored() == image and image.mirrored() == design
-}
-
-test "in a mirror, a gate keeps its own post when there's one on every side" {
-  (side, image) =
-    each((Direction.up, Direction.up), (:right, :left), (:down, :down), (:left, :right))
-  var design = design_from(["S +", "+ . +", ". +"], "")
-  design.place(:gate(side), 8)
-  expect design.mirrored().pieces[12] == :gate(image)
 }

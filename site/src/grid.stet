@@ -3,6 +3,7 @@ import json { Json }
 
 pub const columns = 7
 pub const rows = 5
+pub const square_count = columns * rows
 
 pub table Direction | dx: Int | dy: Int | letter: Char {
   up                | 0       | -1      | 'U'
@@ -20,14 +21,6 @@ pub table opposite(direction: Direction) -> Direction {
   :left  => :right
 }
 
-// As it's seen in a mirror.
-pub table flipped(direction: Direction) -> Direction {
-  :up    => :up
-  :right => :left
-  :down  => :down
-  :left  => :right
-}
-
 pub data Square { x: Int, y: Int }
 
 pub fn Square.toward(self, direction: Direction) -> Square {
@@ -39,6 +32,23 @@ pub fn Square.is_in_yard(self) -> Bool { 0 <= @x < columns and 0 <= @y < rows }
 // How many steps apart two squares are, if nothing is in the way.
 pub fn Square.distance_to(self, other: Square) -> Int {
   (@x - other.x).abs() + (@y - other.y).abs()
+}
+
+// Squares are numbered from 0, in reading order.
+pub type Spot = Int where 0 <= it < square_count
+
+pub fn square_at(spot: Int) -> Square { Square { x: spot % columns, y: spot / columns } }
+
+pub fn spot_of(square: Square) -> Spot {
+  require square.is_in_yard()
+  claim square_at(result) == square
+
+  square.y * columns + square.x
+}
+
+pub fn spot_beside(spot: Int, side: Direction) -> Spot? {
+  square = square_at(spot).toward(side)
+  if square.is_in_yard() { spot_of(square) } else { none }
 }
 
 // Both the code and its claims rely on these helpers, so this says what they mean.

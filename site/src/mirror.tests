@@ -1,10 +1,22 @@
 import random
 import ./chapters { chapters }
-import ./design { Piece, square_count }
-import ./grid { Direction }
 import ./helpers { StepNumber, design_from, in_bucket_yard, sketch }
 import ./seeds { Seed }
 import ./story { Recording, step_count }
+
+test "in a mirror, every piece changes sides, and left and right change places" {
+  design = design_from(["S e H b T W .", ". + = . . . >", "^ . . < . . v"], "ULDRR")
+  image = design_from([". W T b H e S", "< . . . = + .", "v . . > . . ^"], "URDLL")
+  expect mirrored(design) == image and mirrored(image) == design
+}
+
+test "in a mirror, a gate keeps its own post when there's one on every side" {
+  (side, image) =
+    each((Direction.up, Direction.up), (:right, :left), (:down, :down), (:left, :right))
+  var design = design_from(["S +", "+ . +", ". +"], "")
+  design.place(:gate(side), 8)
+  expect mirrored(design).pieces[12] == :gate(image)
+}
 
 // Whether each moment of one story, as it's drawn, is the other's with its rows written backward.
 fn are_images(recording: Recording, image: Recording, struck: [Int]) -> Bool {
@@ -73,7 +85,7 @@ test "any strikes tell the same story in the mirror, unless it's known that they
 ) {
   design = crowded(seed)
   expect may_play_differently(design.yard())
-    or are_images(recording_of(design), recording_of(design.mirrored()), struck)
+    or are_images(recording_of(design), recording_of(mirrored(design)), struck)
 }
 
 // The proof that two flips change nothing is about designs, and a mirror starts from a recording.
@@ -86,7 +98,7 @@ test "only geese that start in one row, and could meet, may play differently" {
   may_differ = each((". > . <", true), (". v . <", true), (". v . ^", false), (". > . H", false))
   design = design_from(["S", may_differ.0, ". . . . . >"], "")
   expect may_play_differently(design.yard()) == may_differ.1
-  expect may_play_differently(design.mirrored().yard()) == may_differ.1
+  expect may_play_differently(mirrored(design).yard()) == may_differ.1
 }
 
 fn chosen_from(design: Design, title: Title = "") -> Chosen {

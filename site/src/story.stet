@@ -33,8 +33,13 @@ pub fn Recording.replay(self, struck: [Int]) -> List<Frame> {
   claim result.size == step_count + 1
   claim every moment, frame in result { frame == frame_at(self, struck, moment) }
 
-  var frames: List<Frame> = [Frame { yard: @start }]
-  for i, step in @steps {
+  replay(@start, @steps, struck)
+}
+
+// The same for any number of steps, since the workshop plays them before there are thirty.
+pub fn replay(start: Yard, steps: [Direction], struck: [Int]) -> List<Frame> {
+  var frames: List<Frame> = [Frame { yard: start }]
+  for i, step in steps {
     frames.push(if struck.has(i + 1) { frames[i].skipped() } else { frames[i].played(step) })
   }
 

@@ -1,9 +1,9 @@
 // The workshop's draft, which every tab shares, and this page's history of it.
 import storage
 import extra/undo
-import ./design { Design, Piece, EditError, Spot }
+import ./design { Design, Piece, EditError }
 import ./draft { Draft, Title, longest_title }
-import ./grid { Direction }
+import ./grid { Direction, Spot }
 import ./playhead
 import ./refusals { Place }
 
