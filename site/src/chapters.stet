@@ -1,6 +1,5 @@
 // The storybook's rampages. The yards were drawn by hand, and the steps were picked from the
 // inventor's. plan.stet says what the marks mean.
-import ./inventor { spare_strikes }
 import ./plan
 import ./rampage { Rampage }
 import ./story { Recording }
@@ -15,7 +14,7 @@ pub fn Chapter.yard(self) -> Yard {
 pub fn Chapter.rampage(self) -> Rampage {
   steps = plan.read_steps(@steps) else panic("a chapter's steps can't be read")
   recording = Recording { start: @yard(), steps }
-  Rampage.checked(recording, @par + spare_strikes) else panic("a chapter has no repair")
+  Rampage.checked(recording, @par) else panic("a chapter has no repair in par")
 }
 
 pub const chapters: List<Chapter> = [

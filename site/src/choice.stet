@@ -2,8 +2,7 @@
 import ./chapters { chapters }
 import ./draft { Title, design_named, name_of, shown_title }
 import ./homemade { Homemade }
-import ./inventor { Par }
-import ./rampage { Rampage }
+import ./rampage { Par, Rampage }
 import ./seeds { Seed }
 import ./wild { wild_rampage }
 

@@ -1,11 +1,9 @@
 // Which designs can be played, and the verdict that tells their maker so.
 import ./design { Design }
-import ./inventor { Par, invent, invent_plain, spare_strikes }
-import ./rampage { Rampage }
+import ./inventor { invent, invent_plain }
+import ./rampage { Par, Rampage, highest_par }
 import ./solver
 import ./story { Recording, repairs, step_count }
-
-pub const highest_par = 4
 
 // Only `Homemade.of` can make one, whether the design is from the workshop or from an address.
 pub type Homemade { pub readonly design: Design, pub readonly rampage: Rampage }
@@ -42,7 +40,7 @@ pub fn Homemade.of(design: Design) -> Homemade fails Flaw {
   recording = Recording { start: design.yard(), steps: design.steps }
   if recording.is_repaired_by([]) { fail Flaw.nothing_to_repair }
   rampage = Rampage.checked(recording, highest_par) else fail Flaw.no_repair
-  Homemade { design, rampage: rampage.with_spare(spare_strikes) }
+  Homemade { design, rampage }
 }
 
 pub type Verdict = flawed(Flaw) | playable(made: Homemade, repair_count: Int)

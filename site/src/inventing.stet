@@ -2,8 +2,8 @@
 import icons { Icon }
 import ./background
 import ./design { Design }
-import ./homemade { highest_par, reinvented }
-import ./inventor { Par }
+import ./homemade { reinvented }
+import ./rampage { Par, highest_par }
 import ./refusals
 import ./seeds { new_seed }
 import ./workbench

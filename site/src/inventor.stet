@@ -2,15 +2,10 @@
 // steps, each of which throws the piglet off its course and into some eggs a little later.
 import random { Rng }
 import ./grid { Direction, Square, opposite }
-import ./rampage { Rampage }
+import ./rampage { Par, Rampage }
 import ./solver
 import ./story { Frame, Recording, step_count }
 import ./yard { Yard }
-
-pub type Par = Int where 1 <= it <= 4
-
-// A player may use this many more strikes than the fewest that will do.
-pub const spare_strikes = 1
 
 // The liveliest of `tries` rampages that need exactly `par` strikes, if there was one. The same
 // arguments always give the same rampage.
@@ -54,7 +49,7 @@ fn liveliest_without_shortcut(take drafts: List<(Int, Recording)>, par: Par) -> 
   drafts.sort_by(((score, _)) => -score)
   for (_, recording) in take drafts {
     has_shortcut = solver.fewest_more(recording, [], par - 1) is not none
-    if not has_shortcut { return Rampage.checked(recording, par + spare_strikes) }
+    if not has_shortcut { return Rampage.checked(recording, par) }
   }
 
   none

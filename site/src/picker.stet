@@ -10,6 +10,7 @@ import ./figures { Ground, Miniature, Piglet, Things }
 import ./listing
 import ./motion { Scene }
 import ./navigation
+import ./rampage { highest_par }
 import ./rosette { Rosette }
 import ./scorebook
 import ./seeds { new_seed }
@@ -39,7 +40,7 @@ pub view Picker(on.close) {
     </ol>
     <div class="wild">
       <p><b>"Wild rampages"</b>" are made up on the spot, and they never run out."</p>
-      for par in 1..=4 {
+      for par in 1..=highest_par {
         <button on.click={pick(:wild(par, new_seed()))}>
           <Icon name={icons.dices}/>"Wild, par {par}"
         </button>

@@ -3,7 +3,7 @@ import json { Json }
 import ./attempt { Attempt }
 import ./chapters { chapters }
 import ./choice { Choice, Chosen }
-import ./inventor { spare_strikes }
+import ./rampage { allowance_for }
 import ./seeds { Seed }
 import ./story { step_count }
 
@@ -28,7 +28,7 @@ pub fn Progress.best_for(self, name: Str, par: Int) -> Int? {
   }
 
   score = try @best.get(name)
-  if par <= score <= par + spare_strikes { score } else { none }
+  if par <= score <= allowance_for(par) { score } else { none }
 }
 
 fn Progress.has_repaired(self, chapter: Int) -> Bool {

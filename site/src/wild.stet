@@ -1,8 +1,8 @@
 // Wild rampages, which are invented on the spot in the chapters' yards.
 import random
 import ./chapters { chapters }
-import ./inventor { Par, invent }
-import ./rampage { Rampage }
+import ./inventor { invent }
+import ./rampage { Par, Rampage }
 import ./seeds { Seed, seed_count }
 
 // Only the first twelve yards are used, so that a new chapter doesn't change where addresses lead.
