@@ -5,7 +5,8 @@ pub const columns = 7
 pub const rows = 5
 pub const square_count = columns * rows
 
-pub table Direction | dx: Int | dy: Int | letter: Char {
+// Links and saved strikes depend on the letters, so none may change.
+pub table Direction | dx: Int | dy: Int | letter: Ascii {
   up                | 0       | -1      | 'U'
   right             | 1       | 0       | 'R'
   down              | 0       | 1       | 'D'
@@ -13,6 +14,10 @@ pub table Direction | dx: Int | dy: Int | letter: Char {
 }
 
 pub Direction is Json
+
+pub fn Direction.of_letter(letter: u8) -> Direction? {
+  Direction.all.first_where(direction => direction.letter == letter)
+}
 
 pub table opposite(direction: Direction) -> Direction {
   :up    => :down

@@ -1,7 +1,7 @@
 // Puts what happens in a story into words.
 import ./attempt { Attempt }
 import ./grid { Direction }
-import ./story { Frame }
+import ./story { Frame, smashes_at }
 import ./yard { Deed, Kind }
 
 pub fn describe_moment(frames: [Frame], steps: [Direction], moment: Int) -> Text {
@@ -13,7 +13,7 @@ pub fn describe_moment(frames: [Frame], steps: [Direction], moment: Int) -> Text
   deed = frames[moment].deed else return "Struck out. This step never happened."
 
   var sentences: List<Text> = [describe_deed(deed, steps[moment - 1].name)]
-  match after.smashed_count() - before.smashed_count() {
+  match smashes_at(frames, moment) {
     0 => if after.is_piglet_home() and not before.is_piglet_home() {
       sentences.push("It's on the scale.")
     }

@@ -1,5 +1,5 @@
 // Which noise goes with each step. A noise is one tone that slides from a pitch to another.
-import ./story { Frame }
+import ./story { Frame, smashes_at }
 
 pub table Noise | from_hertz: F64 | to_hertz: F64 | seconds: F64 | is_harsh: Bool {
   patter        | 420.0           | 520.0         | 0.06         | false
@@ -15,9 +15,8 @@ pub table Noise | from_hertz: F64 | to_hertz: F64 | seconds: F64 | is_harsh: Boo
 
 pub fn noise_at(frames: [Frame], moment: Int) -> Noise? {
   if moment == 0 { return none }
-  (before, after) = (frames[moment - 1].yard, frames[moment].yard)
-  if moment == frames.size - 1 and after.is_repaired() { return Noise.hooray }
-  if after.smashed_count() > before.smashed_count() { return Noise.crack }
+  if moment == frames.size - 1 and frames[moment].yard.is_repaired() { return Noise.hooray }
+  if smashes_at(frames, moment) > 0 { return Noise.crack }
 
   noise: Noise = match frames[moment].deed {
     none => :snip

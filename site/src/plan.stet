@@ -53,9 +53,9 @@ fn post_beside(gate: Square, marks: Map<Square, Text>) -> Square? {
 // Reads steps such as "RRDLU". Spaces between them are skipped.
 pub fn read_steps(letters: Str) -> List<Direction>? {
   var steps = List<Direction>()
-  for letter in letters.chars {
+  for letter in letters.bytes {
     if letter == ' ' { continue }
-    steps.push(try Direction.all.first_where(direction => direction.letter == letter))
+    steps.push(try Direction.of_letter(letter))
   }
 
   steps

@@ -4,7 +4,7 @@ import ./inventing { Inventing }
 import ./narration
 import ./playhead
 import ./refusals { RefusalLine }
-import ./story { step_count }
+import ./story { smashes_at, step_count }
 import ./timeline { Arrow }
 import ./workbench
 
@@ -76,9 +76,7 @@ view StepButton(moment: Int) {
 
   <button
     class="plain"
-    class.smash={
-      moment > 0 and @frames[moment].yard.smashed_count() > @frames[moment - 1].yard.smashed_count()
-    }
+    class.smash={smashes_at(@frames, moment) > 0}
     tabindex="-1"
     aria-label={if moment == 0 { "Watch the start" } else { "Watch step {moment}" }}
     aria-description={narration.describe_moment(@frames, workbench.draft.design.steps, moment)}

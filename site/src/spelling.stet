@@ -43,19 +43,15 @@ table piece_for(letter: u8) -> Piece? {
   else => none
 }
 
-table step_letter(step: Direction) -> Ascii {
-  :up    => 'U'
-  :right => 'R'
-  :down  => 'D'
-  :left  => 'L'
-}
-
-table step_for(letter: u8) -> Direction? {
-  'U'  => :up
-  'R'  => :right
-  'D'  => :down
-  'L'  => :left
-  else => none
+// The claims below hold the letters in grid.stet to these.
+spec fn step_for(letter: u8) -> Direction? {
+  match letter {
+    'U' => some(:up)
+    'R' => some(:right)
+    'D' => some(:down)
+    'L' => some(:left)
+    else => none
+  }
 }
 
 pub fn spell_yard(design: Design) -> Text {
@@ -72,7 +68,7 @@ pub fn spell_steps(design: Design) -> Text {
   claim every i, step in design.steps { step_for(result[i]) == step }
 
   var letters = ""
-  for step in design.steps { letters.push(step_letter(step)) }
+  for step in design.steps { letters.push(step.letter) }
   letters
 }
 
@@ -91,7 +87,7 @@ pub fn read_design(yard_letters: Str, step_letters: Str) -> Design? {
 
   var pieces = List<Piece>(), steps = List<Direction>()
   for letter in yard_letters.bytes { pieces.push(try piece_for(letter)) }
-  for letter in step_letters.bytes { steps.push(try step_for(letter)) }
+  for letter in step_letters.bytes { steps.push(try Direction.of_letter(letter)) }
 
   Design.of(pieces, steps)
 }

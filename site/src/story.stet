@@ -46,6 +46,12 @@ pub fn replay(start: Yard, steps: [Direction], struck: [Int]) -> List<Frame> {
   frames
 }
 
+// How many nests were smashed by the step that led to a moment.
+pub fn smashes_at(frames: [Frame], moment: Int) -> Int {
+  if moment == 0 { return 0 }
+  frames[moment].yard.smashed_count() - frames[moment - 1].yard.smashed_count()
+}
+
 pub fn Recording.is_repaired_by(self, struck: [Int]) -> Bool {
   claim result == frame_at(self, struck, step_count).yard.is_repaired()
 

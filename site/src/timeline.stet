@@ -8,7 +8,7 @@ import ./motion { scene_at }
 import ./narration
 import ./playhead
 import ./refusals { RefusalLine }
-import ./story { step_count }
+import ./story { smashes_at, step_count }
 
 pub view Timeline() {
   <ol class="timeline" aria-label="Timeline">
@@ -28,7 +28,7 @@ pub view Timeline() {
 view StepCard(step: Int) {
   live is_struck = game.is_struck(step)
   live frames = game.current.frames
-  live is_smash = @frames[step].yard.smashed_count() > @frames[step - 1].yard.smashed_count()
+  live is_smash = smashes_at(@frames, step) > 0
   live is_blocked = @frames[step].deed is some(:blocked(_))
 
   <li

@@ -21,7 +21,7 @@ test "any seed has a wild rampage of any par, with one strike to spare" (par: Pa
 
 // If any test below fails, then old links and saved strikes now lead to different rampages.
 test "a seed keeps its rampage" {
-  letters = wild_rampage(2, 4711).recording.steps.map(step => "{step.letter}").join("")
+  letters = wild_rampage(2, 4711).recording.steps.map(step => "{Char(step.letter)}").join("")
   expect letters == "UURDDDLLULUDLDRDRDURULRUULDLDR"
 }
 

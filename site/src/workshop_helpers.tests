@@ -46,7 +46,7 @@ pub fn drawn_steps(tab: BrowserTab) -> Text {
   for number in 1..=tab.count(css(".strip .arrow")) {
     for step in Direction.all {
       arrow = css("[aria-label='Watch step {number}'] .arrow.{step.name}")
-      if tab.count(arrow) == 1 { letters.push_char(step.letter) }
+      if tab.count(arrow) == 1 { letters.push(step.letter) }
     }
   }
 
