@@ -1,6 +1,6 @@
 // Which designs can be played, and the verdict that tells their maker so.
 import ./design { Design }
-import ./inventor { invent, invent_plain }
+import ./inventor { invent }
 import ./rampage { Par, Rampage, highest_par }
 import ./solver
 import ./story { Recording, repairs, step_count }
@@ -100,7 +100,7 @@ pub fn reinvented(design: Design, par: Par, seed: Int, round: Int) -> Design? {
   rampage = try if round < lively_rounds {
     invent(start, par, seed, 250)
   } else {
-    invent_plain(start, par, seed, 50)
+    invent(start, par, seed, 50, mischief: :plain)
   }
 
   found = try Design.of(design.pieces, rampage.recording.steps)

@@ -7,47 +7,48 @@ import ./solver
 import ./story { Frame, Recording, step_count }
 import ./yard { Yard }
 
+// The wrong steps of a plain rampage needn't smash anything, so it suits yards that have few eggs
+// or little room.
+pub type Mischief = smashing | plain
+
 // The liveliest of `tries` rampages that need exactly `par` strikes, if there was one. The same
-// arguments always give the same rampage.
-pub fn invent(start: Yard, par: Par, seed: Int, tries: Int) -> Rampage? {
-  var dice = random.new(seed), drafts = List<(Int, Recording)>()
+// arguments always give the same rampage. Wild addresses rely on that, so even a change to the
+// order in which the dice are thrown sends them somewhere else.
+pub fn invent(
+  start: Yard,
+  par: Par,
+  seed: Int,
+  tries: Int,
+  mischief: Mischief = :smashing,
+) -> Rampage? {
+  var dice = random.new(seed), candidates = List<(Int, Recording)>()
   for _ in 0..tries {
     walk = harmless_walk(start, step_count - par, edit dice) else continue
-    steps = with_wrong_steps(start, walk, par, edit dice) else continue
-    recording = Recording { start: copy start, steps }
-    frames = recording.replay([])
-    if not frames[step_count].yard.is_piglet_home() { drafts.push((liveliness(frames), recording)) }
-  }
-
-  liveliest_without_shortcut(drafts, par)
-}
-
-// Like `invent`, but its wrong steps needn't smash anything, so it suits yards that have few eggs
-// or little room.
-pub fn invent_plain(start: Yard, par: Par, seed: Int, tries: Int) -> Rampage? {
-  var dice = random.new(seed), drafts = List<(Int, Recording)>()
-  for _ in 0..tries {
-    var steps = harmless_walk(start, step_count - par, edit dice) else continue
-
-    // Wrong steps that come late, and all go one way, are the least likely to cancel out.
-    earliest = if dice.chance(0.25) { steps.size } else { dice.below(steps.size) }
-    var way = Direction.all[dice.below(4)]
-    for _ in 0..par {
-      steps.insert(dice.between(earliest, steps.size), way)
-      if dice.chance(0.25) { way = Direction.all[dice.below(4)] }
+    steps = match mischief {
+      :smashing => with_smashing_steps(start, walk, par, edit dice) else continue
+      :plain => with_plain_steps(walk, par, edit dice)
     }
 
     recording = Recording { start: copy start, steps }
     frames = recording.replay([])
-    if not frames[step_count].yard.is_repaired() { drafts.push((liveliness(frames), recording)) }
+    if ends_badly(frames[step_count].yard, mischief) {
+      candidates.push((liveliness(frames), recording))
+    }
   }
 
-  liveliest_without_shortcut(drafts, par)
+  liveliest_without_shortcut(candidates, par)
 }
 
-fn liveliest_without_shortcut(take drafts: List<(Int, Recording)>, par: Par) -> Rampage? {
-  drafts.sort_by(((score, _)) => -score)
-  for (_, recording) in take drafts {
+fn ends_badly(ending: Yard, mischief: Mischief) -> Bool {
+  match mischief {
+    :smashing => not ending.is_piglet_home()
+    :plain => not ending.is_repaired()
+  }
+}
+
+fn liveliest_without_shortcut(take candidates: List<(Int, Recording)>, par: Par) -> Rampage? {
+  candidates.sort_by(((score, _)) => -score)
+  for (_, recording) in take candidates {
     has_shortcut = solver.fewest_more(recording, [], par - 1) is not none
     if not has_shortcut { return Rampage.checked(recording, par) }
   }
@@ -88,7 +89,7 @@ fn appeal(
 
 // Cuts the walk into `count` stretches, and spoils each. A player who mends one stretch sees the
 // first smash move on into the next, and so knows that they're getting somewhere.
-fn with_wrong_steps(
+fn with_smashing_steps(
   start: Yard,
   walk: [Direction],
   count: Int,
@@ -125,6 +126,18 @@ fn first_smash(start: Yard, steps: [Direction]) -> Int? {
   }
 
   none
+}
+
+// Wrong steps that come late, and all go one way, are the least likely to cancel out.
+fn with_plain_steps(take steps: List<Direction>, count: Int, edit dice: Rng) -> List<Direction> {
+  earliest = if dice.chance(0.25) { steps.size } else { dice.below(steps.size) }
+  var way = Direction.all[dice.below(4)]
+  for _ in 0..count {
+    steps.insert(dice.between(earliest, steps.size), way)
+    if dice.chance(0.25) { way = Direction.all[dice.below(4)] }
+  }
+
+  steps
 }
 
 // A rampage is worth watching if it smashes and pushes a lot, roams widely, and seldom stalls.
