@@ -1,3 +1,4 @@
+/* The tests try windows on each side of these limits, which test/lib/window_sizes.json lists. */
 @media (max-width: 1100px) {
   .page { padding-inline: 0.75rem; }
   main { gap: 1rem; }
@@ -17,7 +18,16 @@
 
 /* In one column, the yard stays at the top of the screen while the timeline scrolls under it. */
 @media (max-width: 620px), (max-width: 1100px) and (orientation: portrait) {
-  main { grid-template-columns: minmax(0, 1fr); gap: 0.5rem; }
+  /* The picture shrinks with the window's height, to leave the timeline about half of that. Its
+     controls stop shrinking at the width that they have in a window of 320px. */
+  main {
+    --sticky-picture-width: 44dvh;
+    --sticky-picture-height: round(var(--sticky-picture-width) / var(--picture-ratio), 1dvh);
+    --sticky-controls-width: max(var(--sticky-picture-width), 18.5rem);
+    grid-template-columns: minmax(0, 1fr);
+    gap: 0.5rem;
+  }
+
   .story { display: contents; }
   .story hgroup { min-height: 0; }
 
@@ -26,20 +36,23 @@
     top: 0;
     z-index: 1;
     gap: 0.3rem;
+
+    /* It reaches across the page's padding to hide what's under it, and centers what's in it. */
     margin-inline: -0.75rem;
-    padding: 0.3rem max(0.75rem, 50% + 0.75rem - max(22dvh, 9.25rem));
+    padding: 0.3rem max(0.75rem, 50% + 0.75rem - var(--sticky-controls-width) / 2);
     background: var(--paper);
   }
 
-  /* The picture shrinks with the window's height, even when its controls can't. */
-  .proscenium { width: min(100%, 44dvh); margin-inline: auto; }
+  .proscenium { width: min(100%, var(--sticky-picture-width)); margin-inline: auto; }
 
-  /* What a hint or the keyboard's focus scrolls to has to come out from under the yard. */
-  main { --sticky-yard: calc(37dvh + 4.5rem); }
-  .narrator > *, .history button { scroll-margin-top: var(--sticky-yard); }
-  .moment { scroll-margin-top: calc(37dvh + 6.5rem); }
-  .bench :is(button, input, select, .refusal) { scroll-margin-top: calc(37dvh + var(--under-yard, 7.5rem)); }
-  .workshop:has(.post-question) { --under-yard: 10.5rem; }
+  /* What a hint or the keyboard's focus scrolls to has to come out from under the picture, and the
+     rows that stick with it. Those are the game's controls, or the workshop's verdict and words, and
+     the question about a post may wrap. A moment has room to spare, as in timeline.css. */
+  main { --sticky-rows: 4.5rem; --sticky-yard: calc(var(--sticky-picture-height) + var(--sticky-rows)); }
+  .workshop { --sticky-rows: 7.5rem; }
+  .workshop:has(.post-question) { --sticky-rows: 10.5rem; }
+  .narrator > *, .history button, .bench :is(button, input, select, .refusal) { scroll-margin-top: var(--sticky-yard); }
+  .moment { scroll-margin-top: calc(var(--sticky-yard) + 2rem); }
 
   .page > .save-warning { max-width: calc(100% - 1.5rem); }
   .page:has(> .save-warning) .story * { scroll-margin-bottom: var(--save-warning-room); }
@@ -74,10 +87,11 @@
 @media (max-height: 500px) and (min-width: 621px) {
   main { grid-template-columns: minmax(0, 42%) minmax(0, 1fr); }
 
-  /* The picture leaves room for what's under it. The workshop's has no banner in its sky, so it can
-     lose some of that. */
-  main:not(.workshop) .stage { width: min(100%, (100dvh - 9rem) * 1.19); margin-inline: auto; }
-  .workshop .proscenium { width: min(100%, (100dvh - 6.5rem) * 1.19); margin-inline: auto; }
+  /* The picture leaves room for just what's under it. The workshop's has no banner in its sky, so it
+     can lose some of that. */
+  main { --around-picture: 9rem; }
+  .workshop { --around-picture: 6.5rem; }
+  main:not(.workshop) .stage, .workshop .proscenium { width: min(100%, var(--fitting-width)); margin-inline: auto; }
 
   /* A long caption mustn't push the picture and its buttons up as the story plays. */
   .narrator { height: 4rem; align-items: safe center; }
@@ -89,6 +103,5 @@
   .theater { position: static; }
   .proscenium { width: 100%; }
   main { --sticky-yard: 0px; }
-  .bench :is(button, input, select, .refusal) { scroll-margin-top: 0; }
   .moment { scroll-margin-top: 2.5rem; }
 }

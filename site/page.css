@@ -1,3 +1,13 @@
+/* The large picture's sizes, in its own units, as scenery.stet draws it. The layout goes by its width
+   over its height, to two places. */
+:root {
+  --picture-width: 768;
+  --picture-height: 646;
+  --picture-margin: 34;
+  --picture-headroom: 112;
+  --picture-ratio: round(var(--picture-width) / var(--picture-height), 0.01);
+}
+
 html, body { background: var(--paper); }
 .page { max-width: 1560px; margin: 0 auto; padding: 0 1.5rem 1rem; outline: none; }
 button:not(.primary, .ghost, .plain) { border: 1px solid var(--edge); background: var(--leaf); color: var(--foreground); }
@@ -12,10 +22,13 @@ button:not(.primary, .ghost, .plain, :disabled):hover { border-color: var(--prim
 .refusal { margin: 0; color: var(--cut); font-weight: 700; }
 .broken-link { margin: 0 0 0.6rem; border: 2px solid var(--gold); font-weight: 600; }
 
-/* The yard's column is narrow enough for its picture and controls to fit the window's height. */
+/* The yard's column is narrow enough to fit the window's height, along with the masthead, the title
+   and the controls. But it stays wide enough for those controls, and leaves the timeline over half. */
 main {
+  --around-picture: 16rem;
+  --fitting-width: calc((100dvh - var(--around-picture)) * var(--picture-ratio));
   display: grid;
-  grid-template-columns: minmax(0, min(46%, max(26rem, (100dvh - 16rem) * 1.19))) minmax(0, 1fr);
+  grid-template-columns: minmax(0, min(46%, max(26rem, var(--fitting-width)))) minmax(0, 1fr);
   gap: 1.5rem;
   align-items: start;
 }
@@ -29,6 +42,7 @@ main {
 .story h2 { margin: 0; font-size: 1.35rem; white-space: pre-wrap; overflow-wrap: anywhere; outline: none; }
 .story hgroup p { margin: 0; }
 
+.proscenium { position: relative; }
 .stage { display: block; width: 100%; border-radius: 14px; }
 
 .transport { display: flex; align-items: center; gap: 0.25rem; }
@@ -51,6 +65,13 @@ main {
 .pips span { display: grid; place-items: center; width: 1.5rem; height: 1.5rem; border-radius: 50%; background: var(--primary); color: var(--primary-foreground); }
 .pips .used { background: none; color: var(--muted-foreground); outline: 1px dashed; outline-offset: -1px; opacity: 0.6; }
 .pips svg { width: 0.85rem; height: 0.85rem; }
+
+/* The row with "Mirror it" and "Copy to the workshop". */
+.spin-offs { display: flex; flex-wrap: wrap; justify-content: end; gap: 0 0.25rem; }
+.spin-offs button { padding-inline: 0.5rem; }
+.mirror-note { flex-basis: 100%; margin: 0; font-size: 0.85rem; text-align: end; }
+.mirror-note:not(:empty) { margin-bottom: 0.4rem; }
+.mirror-note:not(.refusal) { color: var(--muted-foreground); }
 
 /* The warning that nothing can be saved keeps to the second column, since the yard's can't be scrolled
    out from under it. Whatever else is scrolled to stops short of it. */

@@ -2,8 +2,6 @@
 .rosette.gold { --ribbon: #ffc531; }
 .ribbon { fill: var(--ribbon); }
 
-.proscenium { position: relative; }
-
 /* The banner hangs in the sky, so that the repaired yard can still be seen. */
 .banner {
   position: absolute;

@@ -40,7 +40,8 @@
   background: color-mix(in srgb, #ffc531 14%, var(--leaf));
 }
 
-/* A refusal takes a row in the same way, under its step, whose scissors come into sight with it. */
+/* A refusal takes a row in the same way, under its step. Its margin on top is tall enough to bring
+   that step's scissors into sight with it. */
 .refused-step { grid-column: 1 / -1; margin: 0; }
 
 .refused-step #strike-refusal {
@@ -110,7 +111,6 @@
 .sticker { top: -5px; right: -3px; rotate: 4deg; }
 .flag { top: -6px; left: -3px; display: flex; align-items: center; gap: 0.2rem; background: #6a45c9; color: #fff; }
 .flag svg { width: 0.75rem; height: 0.75rem; rotate: 90deg; }
-
 
 /* A sticker keeps out of the way of the piglet, and of a flag. */
 .piglet-is-high .sticker, .flag + .sticker { top: auto; bottom: calc(var(--bar-height) + 1px); }

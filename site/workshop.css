@@ -1,16 +1,13 @@
-.spin-offs { display: flex; flex-wrap: wrap; justify-content: end; gap: 0 0.25rem; }
-.spin-offs button { padding-inline: 0.5rem; }
-.mirror-note { flex-basis: 100%; margin: 0; font-size: 0.85rem; text-align: end; }
-.mirror-note:not(:empty) { margin-bottom: 0.4rem; }
-.mirror-note:not(.refusal) { color: var(--muted-foreground); }
-
 .workshop .story hgroup { min-height: 0; }
 .workshop .proscenium { outline: none; }
 
-/* The buttons lie over the lawn, which is 700 by 500 in a picture of 768 by 646. */
+/* The buttons lie over the lawn. */
 .squares {
   position: absolute;
-  inset: calc(100% * 112 / 646) calc(100% * 34 / 768) calc(100% * 34 / 646);
+  inset:
+    calc(100% * var(--picture-headroom) / var(--picture-height))
+    calc(100% * var(--picture-margin) / var(--picture-width))
+    calc(100% * var(--picture-margin) / var(--picture-height));
   display: grid;
   grid-template: repeat(5, minmax(0, 1fr)) / repeat(7, minmax(0, 1fr));
 }

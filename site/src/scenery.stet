@@ -5,15 +5,22 @@ import ./motion { square_size }
 const width = grid.columns * square_size
 const height = grid.rows * square_size
 
-pub const view_box = "-34 -112 {width + 68} {height + 146}"
+// The picture has a margin round the lawn, and more room on top for the sky. page.css lays the page
+// out by the same sizes.
+const margin = 34
+const headroom = 112
+const picture_width = width + 2 * margin
+const picture_height = headroom + height + margin
+
+pub const view_box = "{-margin} {-headroom} {picture_width} {picture_height}"
 
 pub view Scenery() {
-  <rect class="sky" x="-34" y="-112" width={width + 68} height="100"/>
+  <rect class="sky" x={-margin} y={-headroom} width={picture_width} height="100"/>
   <path class="cloud" d="M250 -80a12 12 0 0 1 16 -14a17 17 0 0 1 32 0a11 11 0 0 1 18 14z"/>
   <path class="cloud" d="M430 -70a9 9 0 0 1 12 -11a13 13 0 0 1 25 0a9 9 0 0 1 14 11z"/>
   <circle class="sun" cx="640" cy="-70" r="26"/>
   <path class="hills" d="M-34 -60q150 -30 300 4t250 -4t218 2v60h-768z"/>
-  <rect class="meadow" x="-34" y="-36" width={width + 68} height={height + 70}/>
+  <rect class="meadow" x={-margin} y="-36" width={picture_width} height={height + 70}/>
   <Barn/>
   <rect fill="url(#lawn)" width={width} height={height} rx="6"/>
   <Tufts/>
