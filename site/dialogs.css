@@ -5,7 +5,7 @@ h2, h3 { font-family: var(--font-heading); }
 
 dialog.picker { width: min(60rem, 100vw - 1.5rem); max-width: none; }
 
-.chapters {
+.tiles {
   display: grid;
   grid-template-columns: repeat(auto-fill, minmax(8.5rem, 1fr));
   gap: 0.7rem;
@@ -14,9 +14,9 @@ dialog.picker { width: min(60rem, 100vw - 1.5rem); max-width: none; }
   list-style: none;
 }
 
-.chapters li { margin: 0; }
+.tiles li { margin: 0; }
 
-.chapters .chapter {
+.tiles .tile {
   position: relative;
   display: grid;
   grid-template-columns: minmax(0, 1fr);
@@ -32,14 +32,15 @@ dialog.picker { width: min(60rem, 100vw - 1.5rem); max-width: none; }
   text-align: start;
 }
 
-.chapter .miniature { margin-bottom: 0.2rem; border-radius: 6px; }
-.chapter small { color: var(--muted-foreground); }
-.chapter .rosette { position: absolute; top: -0.4rem; right: -0.3rem; }
-.chapters .chapter:hover { border-color: var(--primary); }
-.chapters .chapter[aria-current="true"] { box-shadow: 0 0 0 3px var(--foreground); }
+.tile .miniature { margin-bottom: 0.2rem; border-radius: 6px; }
+.tile small { color: var(--muted-foreground); }
+.tile .rosette { position: absolute; top: -0.4rem; right: -0.3rem; }
+.tiles .tile:hover { border-color: var(--primary); }
+.tiles .tile[aria-current="true"] { box-shadow: 0 0 0 3px var(--foreground); }
 
-.wild { display: flex; flex-wrap: wrap; align-items: center; gap: 0.5rem; margin-top: 1rem; }
-.wild p { flex: 1 1 18rem; margin: 0; }
+/* A row that says what a kind of rampage is, beside the buttons that lead to one. */
+.offer { display: flex; flex-wrap: wrap; align-items: center; gap: 0.5rem; margin-top: 1rem; }
+.offer p { flex: 1 1 18rem; margin: 0; }
 
 .homemade { outline: none; }
 .homemade li { display: grid; grid-template: 1fr auto / minmax(0, 1fr); gap: 0.2rem; }

@@ -12,7 +12,14 @@ html, body { background: var(--paper); }
 .page { max-width: 1560px; margin: 0 auto; padding: 0 1.5rem 1rem; outline: none; }
 button:not(.primary, .ghost, .plain) { border: 1px solid var(--edge); background: var(--leaf); color: var(--foreground); }
 button:not(.primary, .ghost, .plain, :disabled):hover { border-color: var(--primary); }
+
+/* The drawings that several parts of the page share. */
 .sprite { width: 2rem; height: 2rem; flex: none; }
+.miniature { display: block; width: 100%; height: auto; }
+.arrow { display: flex; }
+.arrow.down { rotate: 90deg; }
+.arrow.left { rotate: 180deg; }
+.arrow.up { rotate: -90deg; }
 
 .masthead { display: flex; align-items: center; gap: 0.6rem; padding: 0.6rem 0; }
 .masthead > .sprite { width: 2.8rem; height: 2.8rem; }

@@ -70,7 +70,6 @@
 .moment.showing { box-shadow: 0 0 0 3px var(--foreground); }
 
 .moment .thumbnail { display: block; width: 100%; min-height: 0; padding: 0; border-radius: 7px 7px 0 0; overflow: hidden; }
-.miniature { display: block; width: 100%; height: auto; }
 
 /* The piglet is drawn larger than life here, so that it's the first thing that the eye finds. */
 .thumbnail svg > .piglet use { scale: 1.45; --skin: #ff9db3; }
@@ -92,11 +91,6 @@
 .strike .tool { margin-inline-start: auto; color: var(--primary-text); }
 .moment .strike:hover { background: var(--primary); color: var(--primary-foreground); }
 .moment .strike:hover .tool { color: inherit; }
-
-.arrow { display: flex; }
-.arrow.down { rotate: 90deg; }
-.arrow.left { rotate: 180deg; }
-.arrow.up { rotate: -90deg; }
 
 .sticker, .flag {
   position: absolute;

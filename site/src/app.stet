@@ -20,12 +20,13 @@ import ./playhead
 import ./refusals { RefusalLine }
 import ./rosette { Banner }
 import ./save_warning { SaveWarning }
-import ./scoreboard { Badge, Scoreboard }
+import ./scoreboard { Scoreboard }
 import ./scorebook
 import ./sharing
 import ./speaker { SoundButton }
 import ./sprites { Sprites }
 import ./stage { Stage }
+import ./symbols { Badge }
 import ./timeline { Timeline }
 import ./workbench
 import ./workshop { CopyButton, Workshop }

@@ -4,7 +4,7 @@ import ./game
 import ./hinting
 import ./narration
 import ./save_warning { SaveWarning }
-import ./scoreboard { Badge }
+import ./symbols { Badge }
 
 pub view Footnote() {
   <div class="footnote" class.hinting={hinting.hint is not none}>

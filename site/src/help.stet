@@ -4,7 +4,7 @@ import widgets/dialog
 import widgets/shortcuts
 import ./address
 import ./keys
-import ./scoreboard { Badge }
+import ./symbols { Badge }
 
 table Entry | sprite: Literal | words: Str {
   scale     | "scale"         | "The piglet starts on the scale, and has to end there."

@@ -36,7 +36,7 @@ test "the latest used in any tab is first, with the title that it had then" {
   expect listed(second) == ["Four", "Two"]
   first.click("Restore step 2")
   expect listed(second) == ["Deux", "Four"]
-  for label in ["Rampages", css(".homemade .chapter", showing: "Deux")] { second.click(label) }
+  for label in ["Rampages", css(".homemade .tile", showing: "Deux")] { second.click(label) }
   expect title(second) == "Deux" and moments_with(second, ".struck") == [1, 3]
 }
 

@@ -18,7 +18,7 @@ test "with every chapter repaired, the page opens at the first" {
   tab.store(:local, "piglet-progress", `{"best": {` + bests + `}}`)
   tab.visit("/")
   tab.click("Rampages")
-  expect title(tab) == "1. The Weigh-In" and tab.count(css(".chapter .rosette")) == 12
+  expect title(tab) == "1. The Weigh-In" and tab.count(css(".tile .rosette")) == 12
 }
 
 test "the bare address reopens a half-done wild rampage, until it's repaired" {

@@ -33,12 +33,12 @@ pub view Picker(on.close) {
         <Icon name={icons.x}/>
       </button>
     </header>
-    <ol class="chapters">
+    <ol class="tiles">
       for index in 0..chapters.size {
         <li><ChapterTile index={index} on.pick={pick(:chapter(index))}/></li>
       }
     </ol>
-    <div class="wild">
+    <div class="offer">
       <p><b>"Wild rampages"</b>" are made up on the spot, and they never run out."</p>
       for par in 1..=highest_par {
         <button on.click={pick(:wild(par, new_seed()))}>
@@ -46,11 +46,11 @@ pub view Picker(on.close) {
         </button>
       }
     </div>
-    <div class="wild">
+    <div class="offer">
       <p><b>"Homemade rampages"</b>" are your own, and those that friends have sent you."</p>
       <button on.click={open(address.of_workshop())}><Icon name={icons.hammer}/>"Workshop"</button>
     </div>
-    <ol class="chapters homemade" aria-label="Homemade rampages" tabindex="-1">
+    <ol class="tiles homemade" aria-label="Homemade rampages" tabindex="-1">
       for item in listing.items key name_of(item.draft.design) {
         <li><HomemadeTile item={item} on.pick={open(address.of_draft(item.draft))}/></li>
       }
@@ -95,7 +95,7 @@ view Tile(name: Str, heading: Str, yard: Yard, par: Int, ...button) {
   live scene = Scene { before: @start, after: @start, facing: :down, progress: 1.0 }
 
   <button
-    class="plain chapter"
+    class="plain tile"
     aria-current={name == navigation.choice.name() and not address.is_workshop()}
     ...
   >

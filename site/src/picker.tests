@@ -8,7 +8,7 @@ test "each chapter's tile shows its own yard and par" {
   tab = open_game()
   tab.click("Rampages")
   expect has_thing(tab, "#chapter-1", "bale", 2, 1) and has_thing(tab, "#chapter-9", "goose", 1, 1)
-  expect tab.texts(css(".chapter small"))
+  expect tab.texts(css(".tile small"))
     == [1, 1, 1, 2, 2, 2, 3, 3, 1, 2, 3, 4].map(par => "Par {par}")
 }
 

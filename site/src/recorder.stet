@@ -5,7 +5,7 @@ import ./narration
 import ./playhead
 import ./refusals { RefusalLine }
 import ./story { smashes_at, step_count }
-import ./timeline { Arrow }
+import ./symbols { Arrow }
 import ./workbench
 
 const arrows: List<Direction> = [:left, :up, :down, :right]

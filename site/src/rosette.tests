@@ -37,7 +37,7 @@ test "half of the goal isn't a win" {
   expect tab.count(css(".met")) == 1 and tab.count(css("#{met}.met")) == 1
   expect tab.count(css(".banner, .success")) == 0 and tab.is_enabled("Hint")
   tab.click("Rampages")
-  expect tab.count(css(".chapter .rosette")) == 0
+  expect tab.count(css(".tile .rosette")) == 0
 }
 
 test "gold goes by the rampage's own par" {
@@ -58,9 +58,9 @@ test "a win over par gets a blue rosette, and the best score is kept" {
   expect tab.is_visible("For gold, do it in 1.") and tab.count(css(".banner .gold")) == 0
   tab.click("Rampages")
   expect tab.texts(css("#chapter-1 small")) == ["Par 1, repaired in 2"]
-  expect tab.count(css(".chapter .rosette")) == 1 and tab.count(css(".chapter .gold")) == 0
+  expect tab.count(css(".tile .rosette")) == 1 and tab.count(css(".tile .gold")) == 0
   tab.click("Close")
   for label in ["Restore step 11", "Strike step 11", "Restore all", "Rampages"] { tab.click(label) }
   expect tab.texts(css("#chapter-1 small")) == ["Par 1, repaired in 1"]
-  expect tab.count(css(".chapter .gold")) == 1
+  expect tab.count(css(".tile .gold")) == 1
 }

@@ -1,6 +1,7 @@
 // How the story ends as it now stands, and how many strikes that has taken.
 import icons { Icon }
 import ./game
+import ./symbols { Badge }
 
 pub view Scoreboard() {
   live ending = game.current.ending().yard
@@ -38,8 +39,4 @@ pub view Scoreboard() {
       </dd>
     </div>
   </dl>
-}
-
-pub view Badge(sprite: Literal) {
-  <svg class="sprite" viewBox="-54 -54 108 108" aria-hidden="true"><use href="#{sprite}"/></svg>
 }

@@ -2,13 +2,13 @@
 import icons { Icon }
 import ./figures { Ghost, Ground, Miniature, Piglet, Things }
 import ./game
-import ./grid { Direction }
 import ./hinting
 import ./motion { scene_at }
 import ./narration
 import ./playhead
 import ./refusals { RefusalLine }
 import ./story { smashes_at, step_count }
+import ./symbols { Arrow }
 
 pub view Timeline() {
   <ol class="timeline" aria-label="Timeline">
@@ -61,10 +61,6 @@ view StepCard(step: Int) {
       <Icon class="tool" name={if @is_struck { icons.undo_2 } else { icons.scissors }}/>
     </button>
   </li>
-}
-
-pub view Arrow(direction: Direction) {
-  <span class="arrow {direction.name}"><Icon name={icons.arrow_right}/></span>
 }
 
 view Thumbnail(moment: Int, label: Str) {

@@ -9,7 +9,7 @@ test "two tabs that play at once both keep their progress" {
   first.click("Strike step 3")
   second.click("Strike step 11")
   first.click("Rampages")
-  expect first.count(css(".chapter .gold")) == 2
+  expect first.count(css(".tile .gold")) == 2
 }
 
 test "a second tab at the same rampage doesn't erase the first's strikes" {
