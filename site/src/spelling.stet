@@ -85,6 +85,7 @@ pub fn read_design(yard_letters: Str, step_letters: Str) -> Design? {
     if spells(yard_letters, step_letters, design) { result == design }
   }
 
+  prove every letter: u8 { Direction.of_letter(letter) == step_for(letter) }
   var pieces = List<Piece>(), steps = List<Direction>()
   for letter in yard_letters.bytes { pieces.push(try piece_for(letter)) }
   for letter in step_letters.bytes { steps.push(try Direction.of_letter(letter)) }
