@@ -49,8 +49,11 @@ function connect(chromium) {
   return async (method, params = {}, sessionId) => {
     const id = ++lastId
     chromium.stdio[3].write(JSON.stringify({ id, method, params, sessionId }) + "\0")
-    const { result, error } = await new Promise(resolve => waiting.set(id, resolve))
-    if (error) throw new Error(`${method}: ${error.message}`)
+    const { result, error } = await Promise.race([
+      new Promise(resolve => waiting.set(id, resolve)),
+      sleep(120_000, { error: { message: "no answer in two minutes" } }, { ref: false }),
+    ])
+    if (error) throw new Error(`${method} ${JSON.stringify(params).slice(0, 200)}: ${error.message}`)
     return result
   }
 }
